@@ -1,0 +1,20 @@
+# Notes
+
+## Open questions
+- **May the ladder leave bandwidth unused?** It stops at the first upgrade that doesn't fit, even if
+  a later, cheaper one would. Buying the cheaper one would mean taking it back at a higher speed,
+  which rule 2 forbids. So there are speeds at which the old formula does better.
+- **Does a sharp screen matter more than seeing everyone?** SPEC.md gives no order. Here everyone
+  visible gets their lowest level before a screen or the speaker gets a second.
+- **Is the old function the media team's real one?** None was supplied, so it's written from
+  SPEC.md's description: an equal share for each visible person, in unsigned 32-bit kbps.
+
+## Rules that must always hold
+1. My video never takes more than the bandwidth that's left after audio. If audio takes it all, I
+   get no video.
+2. More bandwidth never lowers anyone's quality, when everything else stays the same.
+3. Someone I've hidden gets no video.
+4. Nobody is assigned a level that they don't send.
+5. Shared screens come first and then the speaker, and nobody gets more than their tile can show.
+6. The comparison is exact: a speed is in a printed range if, and only if, the two selections differ
+   at that speed.
