@@ -1,0 +1,53 @@
+// A video call as one viewer sees it, and a choice of video for that viewer.
+import json { Json }
+
+// A speed in kilobits a second. The old C function counts in 32 bits, which sets the limit.
+pub const max_kbps = 4_294_967_295
+pub type Kbps = Int where 0 <= it <= max_kbps
+pub type Bitrate = Int where 1 <= it <= max_kbps
+pub type Pixels = Int where it >= 1
+
+pub data Level { height: Pixels, kbps: Bitrate }
+
+// Two levels may have the same height, as when a screen is sent at two frame rates.
+pub type Levels = List<Level>
+  where every i in 1..it.size {
+    it[i - 1].kbps < it[i].kbps and it[i - 1].height <= it[i].height
+  }, "each level needs more kbps than the one before, and at least its height"
+
+pub type Role = screen | speaker | listener
+pub type Tile = hidden | height(Pixels)
+
+pub data Person { name: Text, role: Role = :listener, tile: Tile, levels: Levels }
+
+pub data Call { audio_kbps: Kbps, people: List<Person> }
+
+pub Call is Json
+
+// Which of a person's levels the viewer gets. 0 is no video, and 1 is their lowest level.
+pub type Quality = Size
+
+// One quality for each person, in the call's order.
+pub type Selection = List<Quality>
+
+pub fn Person.kbps_at(self, quality: Quality) -> Kbps {
+  require quality <= @levels.size
+
+  if quality == 0 { 0 } else { @levels[quality - 1].kbps }
+}
+
+// Says whether a selection gives each person either no video or a level that they send.
+pub fn Call.offers(self, selection: [Quality]) -> Bool {
+  selection.size == @people.size
+    and every who in 0..@people.size { selection[who] <= @people[who].levels.size }
+}
+
+pub fn Call.video_kbps(self, selection: [Quality]) -> Int {
+  require @offers(selection)
+
+  var total = 0
+  for who, person in @people { total += person.kbps_at(selection[who]) }
+  total
+}
+
+pub fn Call.left_after_audio(self, bandwidth: Kbps) -> Kbps { max(bandwidth - @audio_kbps, 0) }
