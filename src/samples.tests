@@ -23,3 +23,29 @@ pub fn standup() -> Call {
 
   Call { audio_kbps: 128, people }
 }
+
+type Small = Int where 1 <= it <= 6
+
+// A generated person. The numbers are few and small, so that ties are common and a test can try
+// every speed.
+pub data Sketch { role: Role, tile: Small?, steps: [(Small, Bool)?; 3] }
+
+// Each of a sketch's steps adds a level that costs more than the last, and may be taller. Every
+// speed is multiplied by `scale`.
+pub fn sketched(audio_kbps: Int, sketches: [Sketch], scale: Int = 1) -> Call {
+  var people = List<Person>()
+  for who, sketch in sketches {
+    var levels = List<Level>(), height = 1, kbps = 0
+    for step in sketch.steps {
+      (extra_kbps, is_taller) = step else continue
+      kbps += extra_kbps * scale
+      if is_taller { height += 2 }
+      levels.push(Level { height, kbps })
+    }
+
+    tile: Tile = if sketch.tile is some(rows) { :height(rows) } else { :hidden }
+    people.push(Person { name: "P{who}", role: sketch.role, tile, levels })
+  }
+
+  Call { audio_kbps: audio_kbps * scale, people }
+}

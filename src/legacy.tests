@@ -1,0 +1,31 @@
+// These tests call the real C code.
+import ./call { max_kbps }
+import ./samples { Sketch }
+
+test "each visible person gets the best level that fits an equal share" {
+  standup = samples.standup()
+  expect select(standup, 128 + 3 * 150 - 1) == [0, 0, 0, 0]
+  expect select(standup, 128 + 3 * 150) == [1, 1, 0, 0]
+  expect select(standup, 128 + 3 * 500) == [2, 2, 1, 0]
+  expect select(standup, max_kbps) == [3, 3, 2, 0]
+}
+
+test "it underflows when audio alone exceeds the bandwidth" {
+  expect select(samples.standup(), each(0, 127)) == [3, 3, 2, 0]
+  expect select(samples.standup(), 128) == [0, 0, 0, 0]
+}
+
+test "a call with nobody to see doesn't divide by zero" {
+  expect select(Call { audio_kbps: 0, people: [] }, 1000) == []
+  hidden = samples.camera("Di", :speaker, :hidden)
+  expect select(Call { audio_kbps: 0, people: [hidden] }, 1000) == [0]
+}
+
+test "it matches the formula" (audio_kbps: u8, sketches: List<Sketch>, bandwidth: u8) {
+  sample = samples.sketched(audio_kbps, sketches)
+  left = (Int(bandwidth) - audio_kbps).floor_mod(1 << 32)
+  visible = sample.people.count(person => person.tile != :hidden)
+  expect select(sample, bandwidth) == sample.people.map(person => {
+    person.levels.count(level => person.tile != :hidden and level.kbps * visible <= left)
+  })
+}
