@@ -1,0 +1,93 @@
+import ./call { Level, max_kbps }
+import ./samples { Sketch, camera }
+
+fn order_of(people: List<Person>) -> Text {
+  rungs = Ladder(Call { audio_kbps: 0, people }).rungs
+  rungs.map(rung => "{people[rung.upgrade.who].name}{rung.upgrade.quality}").join(" ")
+}
+
+test "everyone is seen first, and then the screen and the speaker improve" {
+  expect order_of(samples.standup().people) == "Cy1 Bo1 Ann1 Cy2 Bo2"
+}
+
+test "a role counts for more than a tile's size" {
+  expect order_of([camera("A", :listener, :height(720)), camera("B", :speaker, :height(360))])
+    == "B1 A1 B2 A2 A3"
+}
+
+test "the tile that lacks the most pixels goes first, and a tie goes by the call's order" {
+  people: List<Person> = [
+    camera("A", :listener, :height(400)),
+    camera("B", :listener, :height(720)),
+    camera("C", :listener, :height(400)),
+  ]
+
+  expect order_of(people) == "B1 A1 C1 B2 B3 A2 C2 A3 C3"
+}
+
+test "a tile gets no level that's taller than the first to fill it" {
+  qualities =
+    [1, 180, 181, 360, 361, 5000].map(rows => { best_useful(camera("A", :screen, :height(rows))) })
+
+  expect qualities == [1, 1, 2, 2, 3, 3]
+}
+
+test "a richer level of the same height is still useful" {
+  levels: List<Level> = [
+    Level { height: 720, kbps: 300 },
+    Level { height: 720, kbps: 900 },
+    Level { height: 1080, kbps: 2000 },
+  ]
+
+  expect best_useful(Person { name: "A", tile: :height(600), levels }) == 2
+}
+
+test "a hidden screen, or someone who sends nothing, has no rung" {
+  dark = Person { name: "B", role: :speaker, tile: :height(720), levels: [] }
+  expect order_of([camera("A", :screen, :hidden), dark]) == ""
+  expect order_of([]) == ""
+}
+
+test "an upgrade arrives at exactly the speed that pays for it" {
+  ladder = Ladder(samples.standup())
+  expect ladder.select(each(0, 127, 128)) == [0, 0, 0, 0]
+
+  // Ann's and Bo's lowest levels would fit here, but the screen comes before them.
+  expect ladder.select(128 + 399) == [0, 0, 0, 0]
+  expect ladder.select(128 + 400) == [0, 0, 1, 0]
+  expect ladder.select(max_kbps) == [1, 2, 2, 0]
+}
+
+// A slow model of the README's rules, which picks the next upgrade afresh at every step.
+fn model_select(call: Call, bandwidth: Int) -> List<Int> {
+  var qualities = List.filled(call.people.size, 0)
+  loop {
+    var wishes = List<(Bool, Bool, Bool, Int, Int)>()
+    for who, person in call.people {
+      :height(tile) = person.tile else continue
+      next = person.levels.get(qualities[who]) else continue
+      if person.levels.any(level => tile <= level.height < next.height) { continue }
+      has_video = qualities[who] > 0
+      height = if has_video { person.levels[qualities[who] - 1].height } else { 0 }
+      wishes.push((has_video, person.role != :screen, person.role != :speaker, height - tile, who))
+    }
+
+    first = wishes.min() else return qualities
+    var raised = copy qualities, total = Int(call.audio_kbps)
+    raised[first.4] += 1
+    for who, quality in raised {
+      if quality > 0 { total += call.people[who].levels[quality - 1].kbps }
+    }
+
+    if total > bandwidth { return qualities }
+    qualities = raised
+  }
+}
+
+test "it matches the model at every speed" (audio_kbps: u8, sketches: [Sketch; 5]) {
+  sample = samples.sketched(audio_kbps % 8, sketches)
+  ladder = Ladder(sample)
+  for bandwidth in 0..=8 + 5 * 18 {
+    expect ladder.select(bandwidth).map(quality => Int(quality)) == model_select(sample, bandwidth)
+  }
+}
