@@ -1,6 +1,6 @@
 // The new formula. Every upgrade that a viewer could use is put in one order, which doesn't depend
 // on the bandwidth, and the viewer gets upgrades from the start of it until one doesn't fit.
-import ./call { Call, Kbps, Person, Quality, Role, Selection }
+import ./call { Call, Kbps, Person, Quality, Role, Selection, max_kbps }
 
 // Raises the person at index `who` to `quality`, from the one below it.
 pub data Upgrade { who: Size, quality: Quality }
@@ -70,4 +70,10 @@ pub fn Ladder.select(self, bandwidth: Kbps) -> Selection {
   }
 
   selection
+}
+
+// Returns the highest speed at which the selection is still the one that's made at `bandwidth`.
+pub fn Ladder.holds_until(self, bandwidth: Kbps) -> Kbps {
+  next = @rungs.first_where(rung => rung.needs_kbps > bandwidth) else return max_kbps
+  min(next.needs_kbps - 1, max_kbps)
 }

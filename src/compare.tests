@@ -1,0 +1,82 @@
+// These tests call the real C code.
+import ./call { Level, Person }
+import ./samples { Sketch, camera }
+
+fn verdicts(call: Call) -> List<(Int, Int, Verdict)> {
+  spans(Ladder(call)).filter_map(span => (Int(span.from), Int(span.to), try span.verdict(call)))
+}
+
+test "each kind of difference is found, to the kbps" {
+  expect verdicts(samples.standup()) == [
+    (0, 127, :overspends),
+    (528, 577, :shortchanges),
+    (578, 677, :shortchanges),
+    (678, 827, :shortchanges),
+    (828, 1327, :shortchanges),
+    (1628, 2427, :does_better),
+    (2428, 2777, :shortchanges),
+    (2778, 4627, :shortchanges),
+    (4628, 6127, :shortchanges),
+    (6128, max_kbps, :wastes),
+  ]
+}
+
+test "with no audio and one large tile, the two agree" {
+  expect verdicts(Call { audio_kbps: 0, people: [camera("A", :speaker, :height(720))] }) == []
+}
+
+test "with nobody to see, the two agree even in the underflow" {
+  expect verdicts(Call { audio_kbps: 64, people: [camera("A", :screen, :hidden)] }) == []
+  expect verdicts(Call { audio_kbps: 64, people: [] }) == []
+}
+
+test "a change inside the underflow, and a range of one speed, are found" {
+  levels: List<Level> = [
+    Level { height: 90, kbps: max_kbps - 1 },
+    Level { height: 180, kbps: max_kbps },
+  ]
+  giant = Person { name: "A", tile: :height(180), levels }
+  expect verdicts(Call { audio_kbps: 10, people: [giant] })
+    == [(8, 8, :overspends), (9, 9, :overspends)]
+}
+
+test "audio may take the highest speed" {
+  expect verdicts(Call { audio_kbps: max_kbps, people: [camera("A", :speaker, :height(720))] })
+    == [(149, 498, :overspends), (499, 1498, :overspends), (1499, max_kbps - 1, :overspends)]
+}
+
+// Checks that the spans cover every speed once, that no range of differences is cut needlessly, and
+// that each span is right at the speeds that `tried` picks from it.
+fn check_spans(call: Call, tried: fn(Span) -> List<Kbps>) {
+  steps = Ladder(call)
+  found = spans(steps)
+  expect found[0].from == 0 and found[found.size - 1].to == max_kbps
+  for at, span in found {
+    if at > 0 {
+      before = found[at - 1]
+      expect span.from == before.to + 1
+      if span.by_formula != span.by_ladder {
+        expect span.by_formula != before.by_formula or span.by_ladder != before.by_ladder
+      }
+    }
+
+    for bandwidth in tried(span) {
+      expect span.by_formula == legacy.select(call, bandwidth)
+      expect span.by_ladder == steps.select(bandwidth)
+      expect Span { ..span, from: bandwidth }.verdict(call) == span.verdict(call)
+    }
+  }
+}
+
+test "the spans match a sweep of every speed" (audio_kbps: u8, sketches: [Sketch; 4]) {
+  // In these calls, nothing changes above 8 + 4 * 18 kbps.
+  check_spans(samples.sketched(audio_kbps % 8, sketches), span => {
+    List.filled_by(min(span.to, 100) - span.from + 1, above => span.from + above) + [span.to]
+  })
+}
+
+test "the spans are right at speeds near the 32-bit limit" (audio: u8, sketches: [Sketch; 4]) {
+  check_spans(samples.sketched(audio % 19, sketches, scale: max_kbps / 18), span => {
+    [span.from, (span.from + span.to) / 2, span.to]
+  })
+}
