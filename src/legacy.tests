@@ -1,4 +1,6 @@
 // These tests call the real C code.
+import sim
+import tasks
 import ./call { max_kbps }
 import ./samples { Sketch }
 
@@ -28,4 +30,11 @@ test "it matches the formula" (audio_kbps: u8, sketches: List<Sketch>, bandwidth
   expect select(sample, bandwidth) == sample.people.map(person => {
     person.levels.count(level => person.tile != :hidden and level.kbps * visible <= left)
   })
+}
+
+test "an answer that the call doesn't offer is a panic" {
+  answer: List<u32> = each([0, 0, 3, 0], [0, 0, 0])
+  Legacy.divide.answer_next(answer)
+  sim.allow_panics(1)
+  expect tasks.isolated(() => select(samples.standup(), 1000)) fails tasks.StopReport { .. }
 }

@@ -6,6 +6,7 @@ import io
 import json
 import system
 import ./call { Call, Kbps }
+import ./compare
 import ./ladder { Ladder }
 import ./report
 
@@ -15,6 +16,7 @@ data Options { command: Command }
 type Command =
   | pick(call: cli.File, kbps: Kbps)  // show what the viewer gets at one speed
   | ladder(call: cli.File)            // list the upgrades, and the speed that each needs
+  | compare(call: cli.File)           // list the speeds at which the old formula differs
 
 Options is cli.Cli { command as "COMMAND" }
 
@@ -32,6 +34,10 @@ fn run(command: Command, print: fn([u8]) fails io.Error) {
       print(report.selection_text(ladder.call, kbps, ladder.select(kbps)))
     }
     :ladder(file) => print(report.rungs_text(Ladder(read_call(file))))
+    :compare(file) => {
+      ladder = Ladder(read_call(file))
+      report.print_comparison(ladder.call, compare.spans(ladder), print)
+    }
   }
 }
 

@@ -2,6 +2,7 @@
 import server/scenarios { CommandResult, run_command, start_command, write_file }
 
 const standup: [u8] = embed "../examples/standup.json"
+const standup_comparison: [u8] = embed "../examples/standup.txt"
 
 fn with_tool(scene: fn()) {
   scenarios.run(main, autostart: false, () => {
@@ -42,6 +43,20 @@ test "pick shows what each person gets" with scenarios {
 
   with_tool(() => {
     expect run_command("pick standup.json 2500") == printed(expected)
+  })
+}
+
+test "compare lists each range, and who differs in it" with scenarios {
+  with_tool(() => {
+    expect run_command("compare standup.json")
+      == CommandResult { stdout: standup_comparison.utf8_lossy() }
+  })
+}
+
+test "compare says so if nothing differs" with scenarios {
+  with_tool(() => {
+    write_file("empty", `{"audio_kbps": 64, "people": []}`)
+    expect run_command("compare empty") == printed("The selections are the same at every speed.")
   })
 }
 

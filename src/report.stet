@@ -1,6 +1,8 @@
 // The text that each command prints.
+import io
 import unicode
-import ./call { Call, Kbps, Person, Quality }
+import ./call { Call, Kbps, Person, Quality, max_kbps }
+import ./compare { Span, Verdict }
 import ./ladder { Ladder }
 
 fn level_text(person: Person, quality: Quality) -> Text {
@@ -26,4 +28,48 @@ pub fn selection_text(call: Call, bandwidth: Kbps, selection: [Quality]) -> Text
   used = call.video_kbps(selection)
   left = call.left_after_audio(bandwidth)
   unicode.format_table(rows, []) + "Video takes {used} of the {left} kbps left after audio.\n"
+}
+
+table verdict_text(verdict: Verdict) -> Str {
+  :overspends   => "sends more than is left after audio"
+  :shortchanges => "gives someone less than the ladder does"
+  :does_better  => "does better, with bandwidth that the ladder leaves unused"
+  :wastes       => "sends more than a tile can show"
+}
+
+fn speeds_text(span: Span) -> Text {
+  if span.from == span.to { return "{span.from} kbps" }
+  if span.to == max_kbps { "{span.from} kbps and up" } else { "{span.from} to {span.to} kbps" }
+}
+
+fn difference_text(call: Call, span: Span, verdict: Verdict) -> Text {
+  var rows = List<List<Text>>()
+  for who, person in call.people {
+    if span.by_formula[who] == span.by_ladder[who] { continue }
+    rows.push([
+      "",  // An empty first column indents the table.
+      person.name,
+      "old: {level_text(person, span.by_formula[who])}",
+      "ladder: {level_text(person, span.by_ladder[who])}",
+    ])
+  }
+
+  "{speeds_text(span)}: the old formula {verdict_text(verdict)}\n{unicode.format_table(rows, [])}"
+}
+
+pub fn print_comparison(call: Call, spans: [Span], print: fn([u8]) fails io.Error) {
+  var differing = 0, poor = 0
+  for span in spans {
+    verdict = span.verdict(call) else continue
+    print(difference_text(call, span, verdict))
+    differing += 1
+    if verdict != :does_better { poor += 1 }
+  }
+
+  if differing == 0 {
+    return print("The selections are the same at every speed.\n")
+  }
+
+  ranges = differing.with_noun("range", "ranges")
+  print("The selections differ in {ranges}, and the old formula chooses poorly in {poor}.\n")
 }

@@ -15,6 +15,15 @@ Ann  180p at 150
 Video takes 150 of the 936 kbps left after audio.
 END
 
+"$PROGRAM" compare call.json > out
+diff - out <<'END'
+0 to 63 kbps: the old formula sends more than is left after audio
+  Ann  old: 360p at 500  ladder: no video
+564 kbps and up: the old formula sends more than a tile can show
+  Ann  old: 360p at 500  ladder: 180p at 150
+The selections differ in 2 ranges, and the old formula chooses poorly in 2.
+END
+
 code=0
 "$PROGRAM" ladder missing.json 2> err || code=$?
 test "$code" = 2
