@@ -42,8 +42,44 @@ pub fn Call.offers(self, selection: [Quality]) -> Bool {
     and every who in 0..@people.size { selection[who] <= @people[who].levels.size }
 }
 
+// What it takes to send one person at a quality. It's for claims, so it doesn't call `kbps_at`.
+pub spec fn stream_cost(person: Person, quality: Int) -> Int {
+  if 1 <= quality <= person.levels.size { person.levels[quality - 1].kbps } else { 0 }
+}
+
+pub spec fn video_cost(call: Call, selection: [Quality]) -> Int {
+  range_list(0, call.people.size).sum(who => cost_of(call, selection, who))
+}
+
+spec fn cost_of(call: Call, selection: [Quality], who: Int) -> Int {
+  person = call.people.get(who) else return 0
+  quality = selection.get(who) else return 0
+  stream_cost(person, quality)
+}
+
+pub proof fn one_change_changes_one_cost(
+  call: Call,
+  selection: [Quality],
+  who: Size,
+  quality: Quality,
+) {
+  require who < selection.size, selection.size == call.people.size
+
+  spec changed = selection.with_item_at(who, quality)
+  claim video_cost(call, changed) - stream_cost(call.people[who], quality)
+    == video_cost(call, selection) - stream_cost(call.people[who], selection[who])
+
+  sum_differs_at(
+    range_list(0, call.people.size),
+    who,
+    i => cost_of(call, selection, i),
+    i => cost_of(call, changed, i),
+  )
+}
+
 pub fn Call.video_kbps(self, selection: [Quality]) -> Int {
   require @offers(selection)
+  claim result == video_cost(self, selection)
 
   var total = 0
   for who, person in @people { total += person.kbps_at(selection[who]) }

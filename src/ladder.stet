@@ -1,6 +1,11 @@
 // The new formula. Every upgrade that a viewer could use is put in one order, which doesn't depend
 // on the bandwidth, and the viewer gets upgrades from the start of it until one doesn't fit.
-import ./call { Call, Kbps, Person, Quality, Role, Selection, max_kbps }
+import ./call {
+  Call, Kbps, Person, Quality, Role, Selection, max_kbps, one_change_changes_one_cost, stream_cost,
+  video_cost,
+}
+
+part proofs/ladder
 
 // Raises the person at index `who` to `quality`, from the one below it.
 pub data Upgrade { who: Size, quality: Quality }
@@ -9,9 +14,47 @@ pub data Upgrade { who: Size, quality: Quality }
 pub data Rung { upgrade: Upgrade, needs_kbps: Int }
 
 pub type Ladder { pub readonly call: Call, pub readonly rungs: List<Rung> }
+  // The rungs are all the useful upgrades, in order of rank, and each adds its own cost.
+  claim every rung in @rungs { is_useful(@call, rung.upgrade) }
+  claim every upgrade: Upgrade {
+    if is_useful(@call, upgrade) {
+      any rung in @rungs { rung.upgrade == upgrade }
+    }
+  }
+  claim every j in 0..@rungs.size {
+    every i in 0..j {
+      rank(@call, @rungs[i].upgrade) < rank(@call, @rungs[j].upgrade)
+        and @rungs[i].needs_kbps < @rungs[j].needs_kbps
+    }
+  }
+  claim every at, rung in @rungs {
+    rung.needs_kbps == paid_before(@call, @rungs, at) + extra_cost(@call, rung.upgrade)
+  }
+
+spec fn is_useful(call: Call, upgrade: Upgrade) -> Bool {
+  upgrade.who < call.people.size and 1 <= upgrade.quality <= best_useful(call.people[upgrade.who])
+}
+
+spec fn extra_cost(call: Call, upgrade: Upgrade) -> Int {
+  person = call.people.get(upgrade.who) else return 0
+  stream_cost(person, upgrade.quality) - stream_cost(person, upgrade.quality - 1)
+}
+
+spec fn paid_before(call: Call, rungs: [Rung], at: Int) -> Int {
+  if 1 <= at <= rungs.size { rungs[at - 1].needs_kbps } else { call.audio_kbps }
+}
 
 // The best quality that's worth sending. Once a level fills the tile, a taller one adds nothing.
 pub fn best_useful(person: Person) -> Quality {
+  claim result <= person.levels.size
+  claim if person.tile is :hidden { result == 0 }
+  claim if person.tile is :height(rows) {
+    every at, level in person.levels {
+      (at < result)
+        == every other in person.levels { other.height < rows or other.height >= level.height }
+    }
+  }
+
   :height(tile) = person.tile else return 0
   filling = person.levels.first_where(level => level.height >= tile) else return person.levels.size
   person.levels.find_where(level => level.height > filling.height) else person.levels.size
@@ -40,9 +83,43 @@ fn rank(call: Call, upgrade: Upgrade) -> (Int, Int, Int, Int, Int) {
 }
 
 fn ordered_upgrades(call: Call) -> List<Upgrade> {
+  claim every upgrade in result { is_useful(call, upgrade) }
+  claim every upgrade: Upgrade {
+    if is_useful(call, upgrade) { result.has(upgrade) }
+  }
+
+  claim every j in 0..result.size {
+    every i in 0..j { rank(call, result[i]) < rank(call, result[j]) }
+  }
+
   var upgrades = List<Upgrade>()
   for who, person in call.people {
-    for below in 0..best_useful(person) { upgrades.push(Upgrade { who, quality: below + 1 }) }
+    invariant every upgrade in upgrades { is_useful(call, upgrade) and upgrade.who < who }
+    invariant every upgrade: Upgrade {
+      if is_useful(call, upgrade) and upgrade.who < who { upgrades.has(upgrade) }
+    }
+
+    invariant every j in 0..upgrades.size {
+      every i in 0..j { upgrades[i] != upgrades[j] }
+    }
+
+    for below in 0..best_useful(person) {
+      invariant every upgrade in upgrades {
+        is_useful(call, upgrade) and (upgrade.who, upgrade.quality) <= (who, below)
+      }
+
+      invariant every upgrade: Upgrade {
+        if is_useful(call, upgrade) and (upgrade.who, upgrade.quality) <= (who, below) {
+          upgrades.has(upgrade)
+        }
+      }
+
+      invariant every j in 0..upgrades.size {
+        every i in 0..j { upgrades[i] != upgrades[j] }
+      }
+
+      upgrades.push(Upgrade { who, quality: below + 1 })
+    }
   }
 
   upgrades.sort_by(upgrade => rank(call, upgrade))
@@ -50,8 +127,22 @@ fn ordered_upgrades(call: Call) -> List<Upgrade> {
 }
 
 pub fn Ladder.new(call: Call) -> Ladder {
+  claim result.call == call
+
   var rungs = List<Rung>(), needs_kbps: Int = call.audio_kbps
-  for upgrade in ordered_upgrades(call) {
+  upgrades = ordered_upgrades(call)
+  for at, upgrade in upgrades {
+    invariant rungs.size == at and every i in 0..at { rungs[i].upgrade == upgrades[i] }
+    invariant needs_kbps == paid_before(call, rungs, at)
+    invariant every rung in rungs { rung.needs_kbps <= needs_kbps }
+    invariant every j in 0..at {
+      every i in 0..j { rungs[i].needs_kbps < rungs[j].needs_kbps }
+    }
+
+    invariant every i, rung in rungs {
+      rung.needs_kbps == paid_before(call, rungs, i) + extra_cost(call, rung.upgrade)
+    }
+
     person = call.people[upgrade.who]
     needs_kbps += person.kbps_at(upgrade.quality) - person.kbps_at(upgrade.quality - 1)
     rungs.push(Rung { upgrade, needs_kbps })
@@ -61,11 +152,44 @@ pub fn Ladder.new(call: Call) -> Ladder {
 }
 
 pub fn Ladder.select(self, bandwidth: Kbps) -> Selection {
+  // The video fits in what the audio leaves.
+  claim video_cost(@call, result) <= max(bandwidth - @call.audio_kbps, 0)
+  claim if bandwidth <= @call.audio_kbps {
+    every quality in result { quality == 0 }
+  }
+
+  // Nobody gets a level that they don't send or that's too tall, and a hidden person gets none.
+  claim result.size == @call.people.size
+  claim every who, person in @call.people {
+    result[who] <= person.levels.size and result[who] <= best_useful(person)
+  }
+
+  claim every who, person in @call.people {
+    if person.tile is :hidden { result[who] == 0 }
+  }
+
+  // Each upgrade arrives at exactly the speed on its rung.
+  claim every rung in @rungs {
+    (result[rung.upgrade.who] >= rung.upgrade.quality) == (rung.needs_kbps <= bandwidth)
+  }
+
   var selection: Selection = List.filled(@call.people.size, 0)
-  for rung in @rungs {
+  for at, rung in @rungs {
+    invariant selection.size == @call.people.size
+    invariant every who, person in @call.people { selection[who] <= best_useful(person) }
+    invariant every i, other in @rungs {
+      (selection[other.upgrade.who] >= other.upgrade.quality) == (i < at)
+    }
+
+    invariant at == 0 or @rungs[at - 1].needs_kbps <= bandwidth
+    invariant @call.audio_kbps + video_cost(@call, selection) == paid_before(@call, @rungs, at)
+
     // Skipping to a cheaper rung would use more of the bandwidth, but a faster connection would
     // then have to give that rung up to pay for this one.
     if rung.needs_kbps > bandwidth { break }
+    proof rungs_of_a_person_are_in_order(self, at)
+    prove selection[rung.upgrade.who] == rung.upgrade.quality - 1
+    proof one_change_changes_one_cost(@call, selection, rung.upgrade.who, rung.upgrade.quality)
     selection[rung.upgrade.who] = rung.upgrade.quality
   }
 

@@ -1,0 +1,32 @@
+// Lemmas that the ladder's proofs use.
+part of ladder
+
+proof fn rungs_of_a_person_are_in_order(ladder: Ladder, at: Int) {
+  require 0 <= at < ladder.rungs.size
+
+  spec upgrade = ladder.rungs[at].upgrade
+  claim every i, other in ladder.rungs {
+    if other.upgrade.who == upgrade.who { (i <= at) == (other.upgrade.quality <= upgrade.quality) }
+  }
+
+  claim upgrade.quality == 1 or any i in 0..at {
+    ladder.rungs[i].upgrade.who == upgrade.who
+      and ladder.rungs[i].upgrade.quality == upgrade.quality - 1
+  }
+
+  prove every i, other in ladder.rungs {
+    if other.upgrade.who == upgrade.who { (i <= at) == (other.upgrade.quality <= upgrade.quality) }
+  } by {
+    lower_ranks_first(ladder.call, upgrade, other.upgrade)
+    lower_ranks_first(ladder.call, other.upgrade, upgrade)
+  }
+
+  if upgrade.quality > 1 {
+    prove is_useful(ladder.call, Upgrade { who: upgrade.who, quality: upgrade.quality - 1 })
+  }
+}
+
+proof fn lower_ranks_first(call: Call, low: Upgrade, high: Upgrade) {
+  require is_useful(call, low), is_useful(call, high)
+  claim if low.who == high.who and low.quality < high.quality { rank(call, low) < rank(call, high) }
+}
