@@ -168,6 +168,14 @@ pub fn Ladder.select(self, bandwidth: Kbps) -> Selection {
     if person.tile is :hidden { result[who] == 0 }
   }
 
+  // Someone is held back only if the next upgrade really doesn't fit.
+  claim (every who, person in @call.people { result[who] == best_useful(person) })
+    or any rung in @rungs {
+      result[rung.upgrade.who] == rung.upgrade.quality - 1
+        and @call.audio_kbps + video_cost(@call, result) + extra_cost(@call, rung.upgrade)
+          > bandwidth
+    }
+
   // Each upgrade arrives at exactly the speed on its rung.
   claim every rung in @rungs {
     (result[rung.upgrade.who] >= rung.upgrade.quality) == (rung.needs_kbps <= bandwidth)
@@ -184,13 +192,20 @@ pub fn Ladder.select(self, bandwidth: Kbps) -> Selection {
     invariant at == 0 or @rungs[at - 1].needs_kbps <= bandwidth
     invariant @call.audio_kbps + video_cost(@call, selection) == paid_before(@call, @rungs, at)
 
-    // Skipping to a cheaper rung would use more of the bandwidth, but a faster connection would
-    // then have to give that rung up to pay for this one.
-    if rung.needs_kbps > bandwidth { break }
     proof rungs_of_a_person_are_in_order(self, at)
     prove selection[rung.upgrade.who] == rung.upgrade.quality - 1
+
+    // Skipping to a cheaper rung would use more of the bandwidth, but a faster connection would
+    // then have to give that rung up to pay for this one.
+    if rung.needs_kbps > bandwidth { return selection }
     proof one_change_changes_one_cost(@call, selection, rung.upgrade.who, rung.upgrade.quality)
     selection[rung.upgrade.who] = rung.upgrade.quality
+  }
+
+  prove every who, person in @call.people { selection[who] == best_useful(person) } by {
+    if best_useful(person) > 0 {
+      prove is_useful(@call, Upgrade { who, quality: best_useful(person) })
+    }
   }
 
   selection
@@ -200,4 +215,68 @@ pub fn Ladder.select(self, bandwidth: Kbps) -> Selection {
 pub fn Ladder.holds_until(self, bandwidth: Kbps) -> Kbps {
   next = @rungs.first_where(rung => rung.needs_kbps > bandwidth) else return max_kbps
   min(next.needs_kbps - 1, max_kbps)
+}
+
+pub proof fn more_bandwidth_never_lowers_quality(
+  ladder: Ladder,
+  slow: Kbps,
+  fast: Kbps,
+  who: Size,
+) {
+  require slow <= fast, who < ladder.call.people.size
+  claim ladder.select(slow)[who] <= ladder.select(fast)[who]
+
+  spec quality = ladder.select(slow)[who]
+  if quality > 0 { prove is_useful(ladder.call, Upgrade { who, quality }) }
+}
+
+// Of any two people, the one with the more important role gets video first, and gets all that their
+// tile can show before the other goes past their lowest level. Nobody goes past it while someone
+// who could be seen has no video.
+pub proof fn roles_are_respected(ladder: Ladder, bandwidth: Kbps, one: Size, other: Size) {
+  require one < ladder.call.people.size, other < ladder.call.people.size
+
+  spec chosen = ladder.select(bandwidth)
+  spec best = best_useful(ladder.call.people[one])
+  spec comes_first = (ladder.call.people[one].role, ladder.call.people[other].role) is (
+    :screen,
+    :speaker,
+  )
+    | (:screen, :listener)
+    | (:speaker, :listener)
+  claim if comes_first and chosen[other] >= 1 and best >= 1 { chosen[one] >= 1 }
+  claim if comes_first and chosen[other] >= 2 { chosen[one] == best }
+  claim if chosen[other] >= 2 and best >= 1 { chosen[one] >= 1 }
+
+  if best >= 1 and chosen[other] >= 1 {
+    spec held = Upgrade { who: other, quality: chosen[other] }
+    earlier_upgrades_are_made(ladder, bandwidth, Upgrade { who: one, quality: 1 }, held)
+    earlier_upgrades_are_made(ladder, bandwidth, Upgrade { who: one, quality: best }, held)
+  }
+}
+
+pub proof fn a_larger_tile_gets_video_first(
+  ladder: Ladder,
+  bandwidth: Kbps,
+  one: Size,
+  other: Size,
+) {
+  require one < ladder.call.people.size, other < ladder.call.people.size
+  require ladder.call.people[one].role == ladder.call.people[other].role,
+    ladder.call.people[one].levels.size > 0
+  require ladder.call.people[one].tile is :height(large)
+    and ladder.call.people[other].tile is :height(small)
+    and large > small
+
+  spec chosen = ladder.select(bandwidth)
+  claim if chosen[other] >= 1 { chosen[one] >= 1 }
+
+  if chosen[other] >= 1 {
+    earlier_upgrades_are_made(
+      ladder,
+      bandwidth,
+      Upgrade { who: one, quality: 1 },
+      Upgrade { who: other, quality: 1 },
+    )
+  }
 }

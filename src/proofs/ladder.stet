@@ -30,3 +30,12 @@ proof fn lower_ranks_first(call: Call, low: Upgrade, high: Upgrade) {
   require is_useful(call, low), is_useful(call, high)
   claim if low.who == high.who and low.quality < high.quality { rank(call, low) < rank(call, high) }
 }
+
+proof fn earlier_upgrades_are_made(ladder: Ladder, bandwidth: Kbps, early: Upgrade, late: Upgrade) {
+  require is_useful(ladder.call, early), is_useful(ladder.call, late)
+
+  spec chosen = ladder.select(bandwidth)
+  claim if rank(ladder.call, early) < rank(ladder.call, late) and chosen[late.who] >= late.quality {
+    chosen[early.who] >= early.quality
+  }
+}
