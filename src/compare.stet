@@ -1,6 +1,6 @@
 // Finds the ranges of bandwidth in which the old formula and the ladder differ.
 import ./call { Call, Kbps, Quality, Selection, max_kbps }
-import ./ladder { Ladder }
+import ./ladder { Ladder, selection_holds }
 import ./legacy
 
 // Speeds over which neither selection changes. Both ends are included.
@@ -11,6 +11,7 @@ pub data Span { from: Kbps, to: Kbps, by_formula: Selection, by_ladder: Selectio
 // on either side of that a selection never comes back and a binary search finds its end.
 fn formula_holds_until(call: Call, selection: Selection, from: Kbps, limit: Kbps) -> Kbps {
   require from <= limit
+  claim from <= result <= limit
 
   var low = from
   var high: Kbps = if from < call.audio_kbps { min(limit, call.audio_kbps - 1) } else { limit }
@@ -22,12 +23,33 @@ fn formula_holds_until(call: Call, selection: Selection, from: Kbps, limit: Kbps
   low
 }
 
+spec fn is_true_of_ladder(ladder: Ladder, span: Span) -> Bool {
+  every bandwidth in span.from..=span.to { ladder.select(bandwidth) == span.by_ladder }
+}
+
 // Divides all speeds into spans, in ascending order.
 pub fn spans(ladder: Ladder) -> List<Span> {
+  // Every speed is in exactly one span.
+  claim result.size > 0 and result[0].from == 0 and result[result.size - 1].to == max_kbps
+  claim every span in result { span.from <= span.to }
+  claim every at in 1..result.size { result[at].from == result[at - 1].to + 1 }
+
+  // A span has the ladder's selection for each of its speeds.
+  claim every span in result { is_true_of_ladder(ladder, span) }
+
   var found = List<Span>(), from: Kbps = 0
   loop {
+    invariant from == if found.size == 0 { 0 } else { found[found.size - 1].to + 1 }
+    invariant found.size == 0 or found[0].from == 0
+    invariant every at in 1..found.size { found[at].from == found[at - 1].to + 1 }
+    invariant every span in found { span.from <= span.to and is_true_of_ladder(ladder, span) }
+
     by_formula = legacy.select(ladder.call, from)
     to = formula_holds_until(ladder.call, by_formula, from, ladder.holds_until(from))
+    prove every bandwidth in from..=to { ladder.select(bandwidth) == ladder.select(from) } by {
+      selection_holds(ladder, from, bandwidth)
+    }
+
     found.push(Span { from, to, by_formula, by_ladder: ladder.select(from) })
     if to == max_kbps { return found }
     from = to + 1

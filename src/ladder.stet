@@ -76,6 +76,10 @@ fn shortfall(person: Person, quality: Quality) -> Int {
 // second. Within each of those two stages screens go first, then speakers, and within a role the
 // tile that lacks the most pixels.
 fn rank(call: Call, upgrade: Upgrade) -> (Int, Int, Int, Int, Int) {
+  require upgrade.who < call.people.size
+  require 1 <= upgrade.quality <= call.people[upgrade.who].levels.size
+  claim never panics
+
   person = call.people[upgrade.who]
   stage = if upgrade.quality == 1 { 0 } else { 1 }
   lacking = shortfall(person, upgrade.quality - 1)
@@ -213,6 +217,9 @@ pub fn Ladder.select(self, bandwidth: Kbps) -> Selection {
 
 // Returns the highest speed at which the selection is still the one that's made at `bandwidth`.
 pub fn Ladder.holds_until(self, bandwidth: Kbps) -> Kbps {
+  claim result >= bandwidth
+  claim every rung in @rungs { rung.needs_kbps <= bandwidth or rung.needs_kbps > result }
+
   next = @rungs.first_where(rung => rung.needs_kbps > bandwidth) else return max_kbps
   min(next.needs_kbps - 1, max_kbps)
 }
@@ -278,5 +285,19 @@ pub proof fn a_larger_tile_gets_video_first(
       Upgrade { who: one, quality: 1 },
       Upgrade { who: other, quality: 1 },
     )
+  }
+}
+
+pub proof fn selection_holds(ladder: Ladder, from: Kbps, bandwidth: Kbps) {
+  require from <= bandwidth <= ladder.holds_until(from)
+  claim ladder.select(bandwidth) == ladder.select(from)
+
+  spec low = ladder.select(from)
+  spec high = ladder.select(bandwidth)
+  prove every who in 0..low.size { low[who] == high[who] } by {
+    more_bandwidth_never_lowers_quality(ladder, from, bandwidth, who)
+    if high[who] > 0 {
+      prove is_useful(ladder.call, Upgrade { who, quality: high[who] })
+    }
   }
 }
