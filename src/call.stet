@@ -68,13 +68,6 @@ pub proof fn one_change_changes_one_cost(
   spec changed = selection.with_item_at(who, quality)
   claim video_cost(call, changed) - stream_cost(call.people[who], quality)
     == video_cost(call, selection) - stream_cost(call.people[who], selection[who])
-
-  sum_differs_at(
-    range_list(0, call.people.size),
-    who,
-    i => cost_of(call, selection, i),
-    i => cost_of(call, changed, i),
-  )
 }
 
 pub fn Call.video_kbps(self, selection: [Quality]) -> Int {

@@ -41,8 +41,6 @@ pub fn spans(ladder: Ladder) -> List<Span> {
   loop {
     invariant from == if found.size == 0 { 0 } else { found[found.size - 1].to + 1 }
     invariant found.size == 0 or found[0].from == 0
-    invariant every at in 1..found.size { found[at].from == found[at - 1].to + 1 }
-    invariant every span in found { span.from <= span.to and is_true_of_ladder(ladder, span) }
 
     by_formula = legacy.select(ladder.call, from)
     to = formula_holds_until(ladder.call, by_formula, from, ladder.holds_until(from))

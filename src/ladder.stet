@@ -98,11 +98,6 @@ fn ordered_upgrades(call: Call) -> List<Upgrade> {
 
   var upgrades = List<Upgrade>()
   for who, person in call.people {
-    invariant every upgrade in upgrades { is_useful(call, upgrade) and upgrade.who < who }
-    invariant every upgrade: Upgrade {
-      if is_useful(call, upgrade) and upgrade.who < who { upgrades.has(upgrade) }
-    }
-
     invariant every j in 0..upgrades.size {
       every i in 0..j { upgrades[i] != upgrades[j] }
     }
@@ -116,10 +111,6 @@ fn ordered_upgrades(call: Call) -> List<Upgrade> {
         if is_useful(call, upgrade) and (upgrade.who, upgrade.quality) <= (who, below) {
           upgrades.has(upgrade)
         }
-      }
-
-      invariant every j in 0..upgrades.size {
-        every i in 0..j { upgrades[i] != upgrades[j] }
       }
 
       upgrades.push(Upgrade { who, quality: below + 1 })
@@ -138,14 +129,6 @@ pub fn Ladder.new(call: Call) -> Ladder {
   for at, upgrade in upgrades {
     invariant rungs.size == at and every i in 0..at { rungs[i].upgrade == upgrades[i] }
     invariant needs_kbps == paid_before(call, rungs, at)
-    invariant every rung in rungs { rung.needs_kbps <= needs_kbps }
-    invariant every j in 0..at {
-      every i in 0..j { rungs[i].needs_kbps < rungs[j].needs_kbps }
-    }
-
-    invariant every i, rung in rungs {
-      rung.needs_kbps == paid_before(call, rungs, i) + extra_cost(call, rung.upgrade)
-    }
 
     person = call.people[upgrade.who]
     needs_kbps += person.kbps_at(upgrade.quality) - person.kbps_at(upgrade.quality - 1)
@@ -187,17 +170,14 @@ pub fn Ladder.select(self, bandwidth: Kbps) -> Selection {
 
   var selection: Selection = List.filled(@call.people.size, 0)
   for at, rung in @rungs {
-    invariant selection.size == @call.people.size
     invariant every who, person in @call.people { selection[who] <= best_useful(person) }
     invariant every i, other in @rungs {
       (selection[other.upgrade.who] >= other.upgrade.quality) == (i < at)
     }
 
-    invariant at == 0 or @rungs[at - 1].needs_kbps <= bandwidth
     invariant @call.audio_kbps + video_cost(@call, selection) == paid_before(@call, @rungs, at)
 
     proof rungs_of_a_person_are_in_order(self, at)
-    prove selection[rung.upgrade.who] == rung.upgrade.quality - 1
 
     // Skipping to a cheaper rung would use more of the bandwidth, but a faster connection would
     // then have to give that rung up to pay for this one.
@@ -237,6 +217,10 @@ pub proof fn more_bandwidth_never_lowers_quality(
   if quality > 0 { prove is_useful(ladder.call, Upgrade { who, quality }) }
 }
 
+spec fn outranks(one: Role, other: Role) -> Bool {
+  (one == :screen and other != :screen) or (one == :speaker and other == :listener)
+}
+
 // Of any two people, the one with the more important role gets video first, and gets all that their
 // tile can show before the other goes past their lowest level. Nobody goes past it while someone
 // who could be seen has no video.
@@ -245,12 +229,7 @@ pub proof fn roles_are_respected(ladder: Ladder, bandwidth: Kbps, one: Size, oth
 
   spec chosen = ladder.select(bandwidth)
   spec best = best_useful(ladder.call.people[one])
-  spec comes_first = (ladder.call.people[one].role, ladder.call.people[other].role) is (
-    :screen,
-    :speaker,
-  )
-    | (:screen, :listener)
-    | (:speaker, :listener)
+  spec comes_first = outranks(ladder.call.people[one].role, ladder.call.people[other].role)
   claim if comes_first and chosen[other] >= 1 and best >= 1 { chosen[one] >= 1 }
   claim if comes_first and chosen[other] >= 2 { chosen[one] == best }
   claim if chosen[other] >= 2 and best >= 1 { chosen[one] >= 1 }

@@ -18,7 +18,6 @@ proof fn rungs_of_a_person_are_in_order(ladder: Ladder, at: Int) {
     if other.upgrade.who == upgrade.who { (i <= at) == (other.upgrade.quality <= upgrade.quality) }
   } by {
     lower_ranks_first(ladder.call, upgrade, other.upgrade)
-    lower_ranks_first(ladder.call, other.upgrade, upgrade)
   }
 
   if upgrade.quality > 1 {
