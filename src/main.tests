@@ -53,6 +53,20 @@ test "compare lists each range, and who differs in it" with scenarios {
   })
 }
 
+test "compare names a range of one speed by that speed" with scenarios {
+  person = `{"name": "A", "tile": {"height": 90}, "levels": [{"height": 90, "kbps": 50}]}`
+  expected = """
+    0 kbps: the old formula sends more than is left after audio
+      A  old: 90p at 50  ladder: no video
+    The selections differ in 1 range, and the old formula chooses poorly in 1.
+    """
+
+  with_tool(() => {
+    write_file("one", `{"audio_kbps": 1, "people": [` + person + "]}")
+    expect run_command("compare one") == printed(expected)
+  })
+}
+
 test "compare says so if nothing differs" with scenarios {
   with_tool(() => {
     write_file("empty", `{"audio_kbps": 64, "people": []}`)
