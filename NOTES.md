@@ -15,6 +15,17 @@
 2. More bandwidth never lowers anyone's quality, when everything else stays the same.
 3. Someone I've hidden gets no video.
 4. Nobody is assigned a level that they don't send.
-5. Shared screens come first and then the speaker, and nobody gets more than their tile can show.
+5. Shared screens come before the speaker, and the speaker before the rest. Nobody gets a level
+   that's taller than the first to fill their tile.
 6. The comparison is exact: a speed is in a printed range if, and only if, the two selections differ
    at that speed.
+
+## Other rules
+- Several people may be screens or speakers at once. Someone who shares a screen while speaking is
+  listed as a screen.
+- A hidden screen or speaker is hidden like anyone else.
+- A visible person may send no levels. They get no video, but the old formula still counts their share.
+- Names are only labels, so two people may have the same one. Control characters in them print as U+FFFD.
+- A call file with an unknown or repeated field is refused.
+- `compare` starts a new range wherever either selection changes, even if the verdict doesn't. "And up"
+  means up to 4,294,967,295 kbps. It exits with 0 whether or not the selections differ.
