@@ -1,4 +1,5 @@
 import ./call { Level, max_kbps }
+import ./model
 import ./samples { Sketch, camera }
 
 fn order_of(people: List<Person>) -> Text {
@@ -58,36 +59,11 @@ test "an upgrade arrives at exactly the speed that pays for it" {
   expect ladder.select(max_kbps) == [1, 2, 2, 0]
 }
 
-// A slow model of the README's rules, which picks the next upgrade afresh at every step.
-fn model_select(call: Call, bandwidth: Int) -> List<Int> {
-  var qualities = List.filled(call.people.size, 0)
-  loop {
-    var wishes = List<(Bool, Bool, Bool, Int, Int)>()
-    for who, person in call.people {
-      :height(tile) = person.tile else continue
-      next = person.levels.get(qualities[who]) else continue
-      if person.levels.any(level => tile <= level.height < next.height) { continue }
-      has_video = qualities[who] > 0
-      height = if has_video { person.levels[qualities[who] - 1].height } else { 0 }
-      wishes.push((has_video, person.role != :screen, person.role != :speaker, height - tile, who))
-    }
-
-    first = wishes.min() else return qualities
-    var raised = copy qualities, total = Int(call.audio_kbps)
-    raised[first.4] += 1
-    for who, quality in raised {
-      if quality > 0 { total += call.people[who].levels[quality - 1].kbps }
-    }
-
-    if total > bandwidth { return qualities }
-    qualities = raised
-  }
-}
-
 test "it matches the model at every speed" (audio_kbps: u8, sketches: [Sketch; 5]) {
   sample = samples.sketched(audio_kbps % 8, sketches)
   ladder = Ladder(sample)
   for bandwidth in 0..=8 + 5 * 18 {
-    expect ladder.select(bandwidth).map(quality => Int(quality)) == model_select(sample, bandwidth)
+    expect ladder.select(bandwidth).map(quality => Int(quality))
+      == model.by_ladder(sample, bandwidth)
   }
 }

@@ -1,5 +1,8 @@
 // These tests run the real main on a simulated machine.
 import server/scenarios { CommandResult, run_command, start_command, write_file }
+import ./call { Level, Person }
+import ./model
+import ./samples { Sketch }
 
 const standup: [u8] = embed "../examples/standup.json"
 const standup_comparison: [u8] = embed "../examples/standup.txt"
@@ -72,6 +75,46 @@ test "compare says so if nothing differs" with scenarios {
     write_file("empty", `{"audio_kbps": 64, "people": []}`)
     expect run_command("compare empty") == printed("The selections are the same at every speed.")
   })
+}
+
+// Runs a command that has to succeed, and returns what it prints with one space between columns.
+fn output_for(sample: Call, command: Str) -> Text {
+  var output = ""
+  with_tool(() => {
+    write_file("call", json.encode(sample))
+    outcome = run_command(command)
+    expect outcome.exit_code == 0 and outcome.stderr == ""
+    output = outcome.stdout
+  })
+
+  while output.contains("  ") { output = output.replace("  ", " ") }
+  output
+}
+
+test "compare prints what the model finds by trying every speed" (
+  audio_kbps: u8,
+  sketches: [Sketch; 8],
+  size: u8,
+) with scenarios {
+  // In these calls, nothing changes above 8 + 8 * 18 kbps.
+  sample = samples.sketched(audio_kbps % 8, sketches[size % 8..])
+  expect output_for(sample, "compare call") == model.comparison(sample, 8 + 8 * 18)
+}
+
+test "a level that's too tall still does better, if the tile could use more" with scenarios {
+  slides: List<Level> = [Level { height: 540, kbps: 400 }, Level { height: 1080, kbps: 5000 }]
+  people: List<Person> = [
+    Person { name: "Cy", role: :screen, tile: :height(1080), levels: slides },
+    samples.camera("Bo", :speaker, :height(360)),
+  ]
+
+  expected = """
+    3000 to 5149 kbps: the old formula does better, with bandwidth that the ladder leaves unused
+     Bo old: 720p at 1500 ladder: 180p at 150
+    5150 to
+    """
+
+  expect output_for(Call { audio_kbps: 0, people }, "compare call").contains(expected)
 }
 
 test "a speed that's out of range is refused" with scenarios {

@@ -1,0 +1,126 @@
+// A slow, plain version of the tool, written from README.md. It shares only types with the real
+// one.
+import ./call { Call, Person }
+
+// Picks the next upgrade afresh at every step.
+pub fn by_ladder(call: Call, bandwidth: Int) -> List<Int> {
+  var qualities = List.filled(call.people.size, 0)
+  loop {
+    var wishes = List<(Bool, Bool, Bool, Int, Int)>()
+    for who, person in call.people {
+      :height(tile) = person.tile else continue
+      next = person.levels.get(qualities[who]) else continue
+      if person.levels.any(level => tile <= level.height < next.height) { continue }
+      has_video = qualities[who] > 0
+      height = if has_video { person.levels[qualities[who] - 1].height } else { 0 }
+      wishes.push((has_video, person.role != :screen, person.role != :speaker, height - tile, who))
+    }
+
+    first = wishes.min() else return qualities
+    var raised = copy qualities, total = Int(call.audio_kbps)
+    raised[first.4] += 1
+    for who, quality in raised {
+      if quality > 0 { total += call.people[who].levels[quality - 1].kbps }
+    }
+
+    if total > bandwidth { return qualities }
+    qualities = raised
+  }
+}
+
+pub fn by_formula(call: Call, bandwidth: Int) -> List<Int> {
+  left = (bandwidth - call.audio_kbps).floor_mod(1 << 32)
+  visible = call.people.count(person => person.tile != :hidden)
+  call.people.map(person => {
+    Int(person.levels.count(level => person.tile != :hidden and level.kbps * visible <= left))
+  })
+}
+
+fn cost(call: Call, qualities: [Int]) -> Int {
+  var total = 0
+  for who, quality in qualities {
+    if quality > 0 { total += call.people[who].levels[quality - 1].kbps }
+  }
+
+  total
+}
+
+// Says whether a viewer who has this quality would see any gain from a higher one.
+fn can_improve(person: Person, quality: Int) -> Bool {
+  :height(tile) = person.tile else return false
+  next = person.levels.get(quality) else return false
+  not person.levels.any(level => tile <= level.height < next.height)
+}
+
+fn verdict(call: Call, bandwidth: Int, formula: [Int], ladder: [Int]) -> Text {
+  var is_worse = false, is_better = false
+  for who, person in call.people {
+    if formula[who] < ladder[who] { is_worse = true }
+    if formula[who] > ladder[who] and can_improve(person, ladder[who]) { is_better = true }
+  }
+
+  if cost(call, formula) > max(bandwidth - call.audio_kbps, 0) {
+    return "sends more than is left after audio"
+  }
+
+  if is_worse { return "gives someone less than the ladder does" }
+  if is_better {
+    return "does better, with bandwidth that the ladder leaves unused"
+  }
+
+  "sends more than a tile can show"
+}
+
+fn video(person: Person, quality: Int) -> Text {
+  level = person.levels.get(quality - 1) else return "no video"
+  "{level.height}p at {level.kbps}"
+}
+
+// All that `compare` has to say about one speed. It's empty if the selections are the same there.
+fn finding(call: Call, bandwidth: Int) -> Text {
+  formula = by_formula(call, bandwidth)
+  ladder = by_ladder(call, bandwidth)
+  if formula == ladder { return "" }
+
+  var text = "the old formula {verdict(call, bandwidth, formula, ladder)}\n"
+  for who, person in call.people {
+    if formula[who] != ladder[who] {
+      text.add(" {person.name} old: {video(person, formula[who])}")
+      text.add(" ladder: {video(person, ladder[who])}\n")
+    }
+  }
+
+  text
+}
+
+// What `compare` prints, with one space between columns. It tries every speed up to `top`, so
+// neither selection may change above that.
+pub fn comparison(call: Call, top: Int) -> Text {
+  states = List.filled_by(top + 1, kbps => {
+    (finding(call, kbps), by_formula(call, kbps), by_ladder(call, kbps))
+  })
+
+  var text = "", from = 0, ranges = 0, poor = 0
+  for kbps, state in states {
+    if kbps < top and states[kbps + 1] == state { continue }
+    if state.0 != "" {
+      speeds = if kbps == top {
+        "{from} kbps and up"
+      } else if kbps == from {
+        "{from} kbps"
+      } else {
+        "{from} to {kbps} kbps"
+      }
+
+      text.add("{speeds}: {state.0}")
+      ranges += 1
+      if not state.0.starts_with("the old formula does better") { poor += 1 }
+    }
+
+    from = kbps + 1
+  }
+
+  if ranges == 0 { return "The selections are the same at every speed.\n" }
+  noun = if ranges == 1 { "range" } else { "ranges" }
+  text + "The selections differ in {ranges} {noun}, and the old formula chooses poorly in {poor}.\n"
+}
