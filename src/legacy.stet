@@ -1,5 +1,5 @@
 // The media team's old formula. legacy.c answers the port, by calling c/equal_share.c.
-import ./call { Call, Kbps, Quality, Selection }
+import ./call { Call, Kbps, Person, Quality, Selection }
 
 pub data Stream { is_visible: Bool, level_kbps: List<u32> }
 
@@ -8,9 +8,52 @@ pub port Legacy {
   divide(bandwidth_kbps: u32, audio_kbps: u32, streams: [Stream]) readonly -> List<u32>
 }
 
+// Says whether this is the old formula's selection. Nothing can be proved of the C code, so proofs
+// are about this description of it, and `select` checks each of its answers.
+pub spec fn is_equal_share(call: Call, bandwidth: Int, selection: [Quality]) -> Bool {
+  selection.size == call.people.size and every who, person in call.people {
+    is_best_within(person, equal_share(call, bandwidth), selection[who])
+  }
+}
+
+spec fn equal_share(call: Call, bandwidth: Int) -> Int {
+  left = bandwidth - call.audio_kbps
+  wrapped = if left < 0 { left + (1 << 32) } else { left }
+  visible = call.people.count(person => person.tile is not :hidden)
+  if visible == 0 { 0 } else { wrapped / visible }
+}
+
+spec fn is_best_within(person: Person, share: Int, quality: Int) -> Bool {
+  if person.tile is :hidden { return quality == 0 }
+  0 <= quality <= person.levels.size
+    and every at, level in person.levels { (at < quality) == (level.kbps <= share) }
+}
+
+fn shares_equally(call: Call, bandwidth: Kbps, selection: [Quality]) -> Bool {
+  require call.offers(selection)
+  claim result == is_equal_share(call, bandwidth, selection)
+
+  left = u32(bandwidth) -% u32(call.audio_kbps)
+  visible = call.people.count(person => person.tile is not :hidden)
+  share = if visible == 0 { 0 } else { Int(left) / visible }
+  for who, person in call.people {
+    if selection[who] != best_within(person, share) { return false }
+  }
+
+  true
+}
+
+fn best_within(person: Person, share: Int) -> Quality {
+  claim is_best_within(person, share, result)
+
+  if person.tile is :hidden { return 0 }
+  person.levels.find_where(level => level.kbps > share) else person.levels.size
+}
+
 // Asks the C function what it would send at this bandwidth.
 pub fn select(call: Call, bandwidth: Kbps) -> Selection {
   claim call.offers(result)
+  claim is_equal_share(call, bandwidth, result)
 
   streams = call.people.map(person => Stream {
     is_visible: person.tile is not :hidden,
@@ -20,5 +63,9 @@ pub fn select(call: Call, bandwidth: Kbps) -> Selection {
   answer = Legacy.divide(u32(bandwidth), u32(call.audio_kbps), streams)
   selection: Selection = answer.map(quality => Quality(quality))
   if not call.offers(selection) { panic("the C function chose a level that nobody sends") }
+
+  // `compare` asks about only a few speeds, and infers the rest from the formula. If the C function
+  // had some other formula, the ranges would be wrong.
+  if not shares_equally(call, bandwidth, selection) { panic("the C function didn't share equally") }
   selection
 }

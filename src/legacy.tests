@@ -2,6 +2,7 @@
 import sim
 import tasks
 import ./call { max_kbps }
+import ./model
 import ./samples { Sketch }
 
 test "each visible person gets the best level that fits an equal share" {
@@ -32,8 +33,26 @@ test "it matches the formula" (audio_kbps: u8, sketches: List<Sketch>, bandwidth
   })
 }
 
+test "it matches the formula at speeds near the 32-bit limit" (
+  audio: u8,
+  sketches: List<Sketch>,
+  bandwidth: u32,
+) {
+  sample = samples.sketched(audio % 19, sketches, scale: max_kbps / 18)
+  expect select(sample, bandwidth).map(quality => Int(quality))
+    == model.by_formula(sample, bandwidth)
+}
+
 test "an answer that the call doesn't offer is a panic" {
   answer: List<u32> = each([0, 0, 3, 0], [0, 0, 0])
+  Legacy.divide.answer_next(answer)
+  sim.allow_panics(1)
+  expect tasks.isolated(() => select(samples.standup(), 1000)) fails tasks.StopReport { .. }
+}
+
+test "an answer that isn't an equal share is a panic" {
+  // The right answer is [1, 1, 0, 0]. These give too little, too much, and video to someone hidden.
+  answer: List<u32> = each([1, 0, 0, 0], [1, 1, 1, 0], [1, 1, 0, 1])
   Legacy.divide.answer_next(answer)
   sim.allow_panics(1)
   expect tasks.isolated(() => select(samples.standup(), 1000)) fails tasks.StopReport { .. }
