@@ -1,7 +1,7 @@
 // Finds the ranges of bandwidth in which the old formula and the ladder differ.
 import ./call { Call, Kbps, Quality, Selection, max_kbps }
 import ./ladder { Ladder, selection_holds }
-import ./legacy
+import ./legacy { is_equal_share, selection_holds_between, there_is_one_selection }
 
 // Speeds over which neither selection changes. Both ends are included.
 pub data Span { from: Kbps, to: Kbps, by_formula: Selection, by_ladder: Selection }
@@ -11,20 +11,30 @@ pub data Span { from: Kbps, to: Kbps, by_formula: Selection, by_ladder: Selectio
 // on either side of that a selection never comes back and a binary search finds its end.
 fn formula_holds_until(call: Call, selection: Selection, from: Kbps, limit: Kbps) -> Kbps {
   require from <= limit
+  proved require is_equal_share(call, from, selection)
   claim from <= result <= limit
+  claim every bandwidth in from..=result { is_equal_share(call, bandwidth, selection) }
 
   var low = from
   var high: Kbps = if from < call.audio_kbps { min(limit, call.audio_kbps - 1) } else { limit }
   while low < high {
+    invariant is_equal_share(call, low, selection)
+    invariant from >= call.audio_kbps or high < call.audio_kbps
+
     middle = (low + high + 1) / 2
     if legacy.select(call, middle) == selection { low = middle } else { high = middle - 1 }
   }
 
+  proof selection_holds_between(call, selection, from, low)
   low
 }
 
-spec fn is_true_of_ladder(ladder: Ladder, span: Span) -> Bool {
-  every bandwidth in span.from..=span.to { ladder.select(bandwidth) == span.by_ladder }
+// Says whether a span has both selections for each of its speeds.
+pub spec fn is_true_span(ladder: Ladder, span: Span) -> Bool {
+  every bandwidth in span.from..=span.to {
+    ladder.select(bandwidth) == span.by_ladder
+      and is_equal_share(ladder.call, bandwidth, span.by_formula)
+  }
 }
 
 // Divides all speeds into spans, in ascending order.
@@ -34,8 +44,7 @@ pub fn spans(ladder: Ladder) -> List<Span> {
   claim every span in result { span.from <= span.to }
   claim every at in 1..result.size { result[at].from == result[at - 1].to + 1 }
 
-  // A span has the ladder's selection for each of its speeds.
-  claim every span in result { is_true_of_ladder(ladder, span) }
+  claim every span in result { is_true_span(ladder, span) }
 
   var found = List<Span>(), from: Kbps = 0
   loop {

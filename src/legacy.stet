@@ -69,3 +69,27 @@ pub fn select(call: Call, bandwidth: Kbps) -> Selection {
   if not shares_equally(call, bandwidth, selection) { panic("the C function didn't share equally") }
   selection
 }
+
+pub proof fn there_is_one_selection(call: Call, bandwidth: Int, one: Selection, other: Selection) {
+  require is_equal_share(call, bandwidth, one), is_equal_share(call, bandwidth, other)
+  claim one == other
+
+  prove every who in 0..one.size { one[who] == other[who] } by {
+    spec levels = call.people[who].levels
+    spec least = min(one[who], other[who])
+    if one[who] != other[who] {
+      prove (least < one[who]) == (levels[least].kbps <= equal_share(call, bandwidth))
+    }
+  }
+}
+
+// On either side of the speed at which the underflow ends, a selection never comes back.
+pub proof fn selection_holds_between(call: Call, selection: Selection, from: Kbps, to: Kbps) {
+  require from >= call.audio_kbps or to < call.audio_kbps
+  require is_equal_share(call, from, selection), is_equal_share(call, to, selection)
+  claim every bandwidth in from..=to { is_equal_share(call, bandwidth, selection) }
+
+  prove every bandwidth in from..=to { is_equal_share(call, bandwidth, selection) } by {
+    prove equal_share(call, from) <= equal_share(call, bandwidth) <= equal_share(call, to)
+  }
+}
