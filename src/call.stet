@@ -1,6 +1,8 @@
 // A video call as one viewer sees it, and a choice of video for that viewer.
 import json { Json }
 
+part proofs/call
+
 // A speed in kilobits a second. The old C function counts in 32 bits, which sets the limit.
 pub const max_kbps = 4_294_967_295
 pub type Kbps = Int where 0 <= it <= max_kbps
@@ -51,7 +53,7 @@ pub spec fn video_cost(call: Call, selection: [Quality]) -> Int {
   range_list(0, call.people.size).sum(who => cost_of(call, selection, who))
 }
 
-spec fn cost_of(call: Call, selection: [Quality], who: Int) -> Int {
+pub spec fn cost_of(call: Call, selection: [Quality], who: Int) -> Int {
   person = call.people.get(who) else return 0
   quality = selection.get(who) else return 0
   stream_cost(person, quality)

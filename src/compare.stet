@@ -1,7 +1,9 @@
 // Finds the ranges of bandwidth in which the old formula and the ladder differ.
-import ./call { Call, Kbps, Quality, Selection, max_kbps }
-import ./ladder { Ladder, selection_holds }
-import ./legacy { is_equal_share, selection_holds_between, there_is_one_selection }
+import ./call { Call, Kbps, Quality, Selection, max_kbps, more_video_costs_more, video_cost }
+import ./ladder { Ladder, best_useful, selection_holds }
+import ./legacy {
+  is_equal_share, it_fits_unless_it_underflows, selection_holds_between, there_is_one_selection,
+}
 
 // Speeds over which neither selection changes. Both ends are included.
 pub data Span { from: Kbps, to: Kbps, by_formula: Selection, by_ladder: Selection }
@@ -70,16 +72,100 @@ pub type Verdict =
   | does_better   // Nobody gets less, and someone gets more that their tile can show.
   | wastes        // All that it adds is too large for its tile.
 
+// The verdict that a span's two selections deserve at one speed.
+pub spec fn due_verdict(call: Call, span: Span, bandwidth: Int) -> Verdict? {
+  if span.by_formula == span.by_ladder { return none }
+  if video_cost(call, span.by_formula) > max(bandwidth - call.audio_kbps, 0) { return :overspends }
+  if any who in 0..call.people.size { gain(span, who) < 0 } { return :shortchanges }
+  if any who in 0..call.people.size { gain(span, who) > 0 and has_room(call, span, who) } {
+    return :does_better
+  }
+
+  :wastes
+}
+
+// How many more levels the old formula gives a person than the ladder does.
+spec fn gain(span: Span, who: Int) -> Int {
+  (span.by_formula.get(who) else 0) - (span.by_ladder.get(who) else 0)
+}
+
+// Says whether the person's tile could use a better level than the ladder gives them.
+spec fn has_room(call: Call, span: Span, who: Int) -> Bool {
+  person = call.people.get(who) else return false
+  (span.by_ladder.get(who) else 0) < best_useful(person)
+}
+
 // Returns the first verdict that applies, or none if the selections are the same.
 pub fn Span.verdict(self, call: Call) -> Verdict? {
+  claim result == due_verdict(call, self, @from)
+
   if @by_formula == @by_ladder { return none }
   if call.video_kbps(@by_formula) > call.left_after_audio(@from) { return :overspends }
 
   var is_better = false
   for who, person in call.people {
+    invariant every i in 0..who { gain(self, i) >= 0 }
+    invariant is_better == any i in 0..who { gain(self, i) > 0 and has_room(call, self, i) }
+
     if @by_formula[who] < @by_ladder[who] { return :shortchanges }
-    if min(@by_formula[who], ladder.best_useful(person)) > @by_ladder[who] { is_better = true }
+    if min(@by_formula[who], best_useful(person)) > @by_ladder[who] { is_better = true }
   }
 
   if is_better { :does_better } else { :wastes }
+}
+
+// A verdict is worked out at a span's lowest speed, and is printed for all of them.
+pub proof fn a_verdict_holds_throughout(ladder: Ladder, span: Span, bandwidth: Kbps) {
+  require is_true_span(ladder, span), span.from <= bandwidth <= span.to
+  claim due_verdict(ladder.call, span, bandwidth) == due_verdict(ladder.call, span, span.from)
+
+  spec audio = ladder.call.audio_kbps
+  if bandwidth >= audio {
+    it_fits_unless_it_underflows(ladder.call, max(span.from, audio), span.by_formula)
+  }
+}
+
+// The old formula isn't blamed or praised for what the viewer wouldn't find.
+pub proof fn verdicts_are_fair(ladder: Ladder, span: Span) {
+  require is_true_span(ladder, span), span.from <= span.to
+
+  spec call = ladder.call
+  spec verdict = due_verdict(call, span, span.from)
+
+  // It overspends only in the underflow.
+  claim if verdict == :overspends { span.to < call.audio_kbps }
+
+  // Where it does better, it really uses bandwidth that's there, and that the ladder doesn't.
+  claim if verdict == :does_better {
+    video_cost(call, span.by_ladder)
+      < video_cost(call, span.by_formula)
+      <= span.from - call.audio_kbps
+  }
+
+  // Where it wastes, each person who differs has a full tile already, and gets a taller level.
+  claim if verdict == :wastes {
+    every who, person in call.people {
+      if span.by_formula[who] != span.by_ladder[who] {
+        person.tile is :height(rows)
+          and 1 <= span.by_ladder[who] < span.by_formula[who]
+          and rows
+            <= person.levels[span.by_ladder[who] - 1].height
+            < person.levels[span.by_formula[who] - 1].height
+      }
+    }
+  }
+
+  prove ladder.select(span.from) == span.by_ladder
+    and is_equal_share(call, span.from, span.by_formula)
+  if span.to >= call.audio_kbps {
+    it_fits_unless_it_underflows(call, max(span.from, call.audio_kbps), span.by_formula)
+  }
+
+  if verdict == :does_better {
+    prove every who in 0..call.people.size { span.by_ladder[who] <= span.by_formula[who] } by {
+      prove gain(span, who) >= 0
+    }
+
+    more_video_costs_more(call, span.by_ladder, span.by_formula)
+  }
 }

@@ -1,5 +1,7 @@
 // The media team's old formula. legacy.c answers the port, by calling c/equal_share.c.
-import ./call { Call, Kbps, Person, Quality, Selection }
+import ./call { Call, Kbps, Person, Quality, Selection, cost_of, cost_of_first, video_cost }
+
+part proofs/legacy
 
 pub data Stream { is_visible: Bool, level_kbps: List<u32> }
 
@@ -92,4 +94,11 @@ pub proof fn selection_holds_between(call: Call, selection: Selection, from: Kbp
   prove every bandwidth in from..=to { is_equal_share(call, bandwidth, selection) } by {
     prove equal_share(call, from) <= equal_share(call, bandwidth) <= equal_share(call, to)
   }
+}
+
+pub proof fn it_fits_unless_it_underflows(call: Call, bandwidth: Kbps, selection: Selection) {
+  require bandwidth >= call.audio_kbps, is_equal_share(call, bandwidth, selection)
+  claim video_cost(call, selection) <= bandwidth - call.audio_kbps
+
+  first_people_fit(call, selection, equal_share(call, bandwidth), call.people.size)
 }
