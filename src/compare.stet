@@ -114,6 +114,87 @@ pub fn Span.verdict(self, call: Call) -> Verdict? {
   if is_better { :does_better } else { :wastes }
 }
 
+// A span in which the two selections differ, which `compare` prints as a range.
+pub data Difference { span: Span, verdict: Verdict }
+
+pub spec fn covers(span: Span, bandwidth: Int) -> Bool { span.from <= bandwidth <= span.to }
+
+// A speed is in one of the ranges if, and only if, the old formula wouldn't make the ladder's
+// selection there.
+pub spec fn is_exact(ladder: Ladder, differences: [Difference]) -> Bool {
+  every bandwidth in 0..=max_kbps {
+    (any difference in differences { covers(difference.span, bandwidth) })
+      == not is_equal_share(ladder.call, bandwidth, ladder.select(bandwidth))
+  }
+}
+
+// A range isn't empty, and its selections and its verdict are right at each of its speeds.
+pub spec fn is_true_difference(ladder: Ladder, difference: Difference) -> Bool {
+  span = difference.span
+  span.from <= span.to and is_true_span(ladder, span) and every bandwidth in span.from..=span.to {
+    due_verdict(ladder.call, span, bandwidth) == difference.verdict
+  }
+}
+
+pub spec fn is_ascending(differences: [Difference]) -> Bool {
+  every at in 1..differences.size { differences[at - 1].span.to < differences[at].span.from }
+}
+
+pub fn differences(ladder: Ladder) -> List<Difference> {
+  claim is_exact(ladder, result)
+  claim is_ascending(result)
+  claim every difference in result { is_true_difference(ladder, difference) }
+
+  var found = List<Difference>()
+  all = spans(ladder)
+  spec original = all
+  for at, span in take all {
+    invariant every difference in found { is_true_difference(ladder, difference) }
+    invariant is_ascending(found)
+    invariant every difference in found { difference.span.to < start_of(original, at) }
+    invariant every bandwidth in 0..start_of(original, at) {
+      (any difference in found { covers(difference.span, bandwidth) })
+        == not is_equal_share(ladder.call, bandwidth, ladder.select(bandwidth))
+    }
+
+    proof a_span_differs_throughout_or_nowhere(ladder, span)
+    verdict = span.verdict(ladder.call) else continue
+    prove is_true_difference(ladder, Difference { span, verdict }) by {
+      prove every bandwidth in span.from..=span.to {
+        due_verdict(ladder.call, span, bandwidth) == verdict
+      } by {
+        a_verdict_holds_throughout(ladder, span, bandwidth)
+      }
+    }
+
+    found.push(Difference { span, verdict })
+  }
+
+  found
+}
+
+// The lowest speed that the first `count` spans don't cover.
+spec fn start_of(spans: [Span], count: Int) -> Int {
+  if 1 <= count <= spans.size { spans[count - 1].to + 1 } else { 0 }
+}
+
+proof fn a_span_differs_throughout_or_nowhere(ladder: Ladder, span: Span) {
+  require is_true_span(ladder, span)
+  claim every bandwidth in span.from..=span.to {
+    is_equal_share(ladder.call, bandwidth, ladder.select(bandwidth))
+      == (span.by_formula == span.by_ladder)
+  }
+
+  prove every bandwidth in span.from..=span.to {
+    is_equal_share(ladder.call, bandwidth, ladder.select(bandwidth))
+      == (span.by_formula == span.by_ladder)
+  } by {
+    if is_equal_share(ladder.call, bandwidth, span.by_ladder) {
+      there_is_one_selection(ladder.call, bandwidth, span.by_formula, span.by_ladder)
+    }
+  }
+}
+
 // A verdict is worked out at a span's lowest speed, and is printed for all of them.
 pub proof fn a_verdict_holds_throughout(ladder: Ladder, span: Span, bandwidth: Kbps) {
   require is_true_span(ladder, span), span.from <= bandwidth <= span.to

@@ -3,7 +3,7 @@ import ./call { Level, Person }
 import ./samples { Sketch, camera }
 
 fn verdicts(call: Call) -> List<(Int, Int, Verdict)> {
-  spans(Ladder(call)).filter_map(span => (Int(span.from), Int(span.to), try span.verdict(call)))
+  differences(Ladder(call)).map(found => (Int(found.span.from), Int(found.span.to), found.verdict))
 }
 
 test "each kind of difference is found, to the kbps" {

@@ -36,7 +36,7 @@ fn run(command: Command, print: fn([u8]) fails io.Error) {
     :ladder(file) => print(report.rungs_text(Ladder(read_call(file))))
     :compare(file) => {
       ladder = Ladder(read_call(file))
-      report.print_comparison(ladder.call, compare.spans(ladder), print)
+      report.print_comparison(ladder.call, compare.differences(ladder), print)
     }
   }
 }

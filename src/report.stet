@@ -2,7 +2,7 @@
 import io
 import unicode
 import ./call { Call, Kbps, Person, Quality, max_kbps }
-import ./compare { Span, Verdict }
+import ./compare { Difference, Span, Verdict }
 import ./ladder { Ladder }
 
 fn level_text(person: Person, quality: Quality) -> Text {
@@ -42,7 +42,8 @@ fn speeds_text(span: Span) -> Text {
   if span.to == max_kbps { "{span.from} kbps and up" } else { "{span.from} to {span.to} kbps" }
 }
 
-fn difference_text(call: Call, span: Span, verdict: Verdict) -> Text {
+fn difference_text(call: Call, difference: Difference) -> Text {
+  Difference { span, verdict } = difference
   var rows = List<List<Text>>()
   for who, person in call.people {
     if span.by_formula[who] == span.by_ladder[who] { continue }
@@ -57,19 +58,14 @@ fn difference_text(call: Call, span: Span, verdict: Verdict) -> Text {
   "{speeds_text(span)}: the old formula {verdict_text(verdict)}\n{unicode.format_table(rows, [])}"
 }
 
-pub fn print_comparison(call: Call, spans: [Span], print: fn([u8]) fails io.Error) {
-  var differing = 0, poor = 0
-  for span in spans {
-    verdict = span.verdict(call) else continue
-    print(difference_text(call, span, verdict))
-    differing += 1
-    if verdict != :does_better { poor += 1 }
-  }
+fn summary_text(differences: [Difference]) -> Text {
+  if differences.is_empty() { return "The selections are the same at every speed.\n" }
+  ranges = differences.size.with_noun("range", "ranges")
+  poor = differences.count(difference => difference.verdict != :does_better)
+  "The selections differ in {ranges}, and the old formula chooses poorly in {poor}.\n"
+}
 
-  if differing == 0 {
-    return print("The selections are the same at every speed.\n")
-  }
-
-  ranges = differing.with_noun("range", "ranges")
-  print("The selections differ in {ranges}, and the old formula chooses poorly in {poor}.\n")
+pub fn print_comparison(call: Call, differences: [Difference], print: fn([u8]) fails io.Error) {
+  for difference in differences { print(difference_text(call, difference)) }
+  print(summary_text(differences))
 }
