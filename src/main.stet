@@ -6,7 +6,6 @@ import io
 import json
 import system
 import ./call { Call, Kbps }
-import ./compare
 import ./ladder { Ladder }
 import ./report
 
@@ -27,23 +26,26 @@ fn read_call(file: cli.File) -> Call {
   json.decode_strict<Call>(source) catch e { fail BadCall { message: "{file}: {e}" } }
 }
 
-fn run(command: Command, print: fn([u8]) fails io.Error) {
+fn print(text: Str) { io.with_stdout(add => add(text)) }
+
+fn run(command: Command) {
+  claim if succeeds and command is :compare(_) {
+    any read_call(_) returned call { report.has_printed_comparison(call) }
+  }
+
   match command {
     :pick(file, kbps) => {
       ladder = Ladder(read_call(file))
       print(report.selection_text(ladder.call, kbps, ladder.select(kbps)))
     }
     :ladder(file) => print(report.rungs_text(Ladder(read_call(file))))
-    :compare(file) => {
-      ladder = Ladder(read_call(file))
-      report.print_comparison(ladder.call, compare.differences(ladder), print)
-    }
+    :compare(file) => report.print_comparison(read_call(file))
   }
 }
 
 fn main() -> u8 {
   options = cli.read<Options>("callshare") catch e { return cli.report(e) }
-  io.with_stdout(print => run(options.command, print)) catch failure {
+  run(options.command) catch failure {
     return match failure {
       BadCall(bad) => io.report(2, "callshare: {system.unquoted_line(bad.message)}")
       io.Error(e) => io.report(3, "callshare: the output is incomplete: {e}")

@@ -2,7 +2,7 @@
 import io
 import unicode
 import ./call { Call, Kbps, Person, Quality, max_kbps }
-import ./compare { Difference, Span, Verdict }
+import ./compare { Difference, Span, Verdict, is_exact }
 import ./ladder { Ladder }
 
 fn level_text(person: Person, quality: Quality) -> Text {
@@ -42,20 +42,46 @@ fn speeds_text(span: Span) -> Text {
   if span.to == max_kbps { "{span.from} kbps and up" } else { "{span.from} to {span.to} kbps" }
 }
 
-fn difference_text(call: Call, difference: Difference) -> Text {
-  Difference { span, verdict } = difference
-  var rows = List<List<Text>>()
-  for who, person in call.people {
-    if span.by_formula[who] == span.by_ladder[who] { continue }
-    rows.push([
-      "",  // An empty first column indents the table.
-      person.name,
-      "old: {level_text(person, span.by_formula[who])}",
-      "ladder: {level_text(person, span.by_ladder[who])}",
-    ])
+fn difference_row(call: Call, span: Span, who: Int) -> List<Text> {
+  person = call.people[who]
+  [
+    "",  // An empty first column indents the table.
+    person.name,
+    "old: {level_text(person, span.by_formula[who])}",
+    "ladder: {level_text(person, span.by_ladder[who])}",
+  ]
+}
+
+spec fn who_differs(span: Span, count: Int) -> [Int] {
+  range_list(0, count).filter(who => span.by_formula.get(who) != span.by_ladder.get(who))
+}
+
+fn difference_table(call: Call, span: Span) -> Text {
+  // There's a row for each person whose video differs, in the call's order, and no other row.
+  claim any unicode.format_table(rows, _) returned table_text {
+    result == table_text
+      and rows.size == who_differs(span, call.people.size).size
+      and every at, who in who_differs(span, call.people.size) {
+        rows[at] == difference_row(call, span, who)
+      }
   }
 
-  "{speeds_text(span)}: the old formula {verdict_text(verdict)}\n{unicode.format_table(rows, [])}"
+  var rows = List<List<Text>>()
+  for who in 0..call.people.size {
+    invariant rows.size == who_differs(span, who).size
+    invariant every at, other in who_differs(span, who) {
+      rows[at] == difference_row(call, span, other)
+    }
+
+    if span.by_formula[who] != span.by_ladder[who] { rows.push(difference_row(call, span, who)) }
+  }
+
+  unicode.format_table(rows, [])
+}
+
+fn difference_text(call: Call, difference: Difference) -> Text {
+  Difference { span, verdict } = difference
+  "{speeds_text(span)}: the old formula {verdict_text(verdict)}\n{difference_table(call, span)}"
 }
 
 fn summary_text(differences: [Difference]) -> Text {
@@ -65,7 +91,30 @@ fn summary_text(differences: [Difference]) -> Text {
   "The selections differ in {ranges}, and the old formula chooses poorly in {poor}.\n"
 }
 
-pub fn print_comparison(call: Call, differences: [Difference], print: fn([u8]) fails io.Error) {
-  for difference in differences { print(difference_text(call, difference)) }
-  print(summary_text(differences))
+// Each range once and in order, and then the summary.
+spec fn comparison_text(call: Call, differences: [Difference]) -> [u8] {
+  differences.flat_map(difference => difference_text(call, difference).bytes)
+    + summary_text(differences).bytes
+}
+
+fn print_differences(call: Call, differences: [Difference]) fails io.Error {
+  claim if succeeds { io.printed() == comparison_text(call, differences) }
+
+  io.with_stdout(print => {
+    for difference in differences { print(difference_text(call, difference)) }
+    print(summary_text(differences))
+  })
+}
+
+// Says whether all that has been printed is the exact comparison for this call.
+pub spec fn has_printed_comparison(call: Call) -> Bool {
+  any compare.differences(ladder) returned found {
+    ladder.call == call and is_exact(ladder, found) and io.printed() == comparison_text(call, found)
+  }
+}
+
+pub fn print_comparison(call: Call) fails io.Error {
+  claim if succeeds { has_printed_comparison(call) }
+
+  print_differences(call, compare.differences(Ladder(call)))
 }
