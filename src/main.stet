@@ -33,6 +33,14 @@ fn run(command: Command) {
     any read_call(_) returned call { report.has_printed_comparison(call) }
   }
 
+  // What's proved of the ladder's selection is true of the one that `pick` shows.
+  claim before report.selection_text(shown, bandwidth, selection) {
+    command is :pick(_, kbps)
+      and bandwidth == kbps
+      and selection == Ladder(shown).select(kbps)
+      and any read_call(_) returned call { shown == call }
+  }
+
   match command {
     :pick(file, kbps) => {
       ladder = Ladder(read_call(file))

@@ -101,6 +101,20 @@ test "compare prints what the model finds by trying every speed" (
   expect output_for(sample, "compare call") == model.comparison(sample, 8 + 8 * 18)
 }
 
+test "pick prints what the model chooses" (audio_kbps: u8, sketches: [Sketch; 8], kbps: u8)
+    with scenarios {
+  sample = samples.sketched(audio_kbps % 8, sketches)
+  expect output_for(sample, "pick call {kbps % 64}") == model.picked(sample, kbps % 64)
+}
+
+test "ladder prints each speed at which the model's choice changes" (
+  audio_kbps: u8,
+  sketches: [Sketch; 8],
+) with scenarios {
+  sample = samples.sketched(audio_kbps % 8, sketches)
+  expect output_for(sample, "ladder call") == model.upgrades(sample, 8 + 8 * 18)
+}
+
 test "a level that's too tall still does better, if the tile could use more" with scenarios {
   slides: List<Level> = [Level { height: 540, kbps: 400 }, Level { height: 1080, kbps: 5000 }]
   people: List<Person> = [

@@ -124,3 +124,28 @@ pub fn comparison(call: Call, top: Int) -> Text {
   noun = if ranges == 1 { "range" } else { "ranges" }
   text + "The selections differ in {ranges} {noun}, and the old formula chooses poorly in {poor}.\n"
 }
+
+// What `pick` prints, with one space between columns.
+pub fn picked(call: Call, bandwidth: Int) -> Text {
+  qualities = by_ladder(call, bandwidth)
+  var text = ""
+  for who, person in call.people { text.add("{person.name} {video(person, qualities[who])}\n") }
+  left = max(bandwidth - call.audio_kbps, 0)
+  text + "Video takes {cost(call, qualities)} of the {left} kbps left after audio.\n"
+}
+
+// What `ladder` prints, with one space between columns. No upgrade may need more than `top`.
+pub fn upgrades(call: Call, top: Int) -> Text {
+  var text = "from kbps person role gets\n"
+  for kbps in 1..=top {
+    slower = by_ladder(call, kbps - 1)
+    for who, quality in by_ladder(call, kbps) {
+      person = call.people[who]
+      if quality != slower[who] {
+        text.add(" {kbps} {person.name} {person.role.name} {video(person, quality)}\n")
+      }
+    }
+  }
+
+  text
+}
