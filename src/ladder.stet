@@ -267,6 +267,41 @@ pub proof fn a_larger_tile_gets_video_first(
   }
 }
 
+// It's for claims, so it doesn't call `shortfall`.
+spec fn rows_lacking(person: Person, quality: Int) -> Int {
+  :height(tile) = person.tile else return 0
+  if 1 <= quality <= person.levels.size { tile - person.levels[quality - 1].height } else { tile }
+}
+
+// If someone is still waiting for an upgrade, then anyone of the same role who got one in the same
+// stage lacked more rows of pixels before it, or lacked as many and is earlier in the call.
+pub proof fn the_neediest_tile_goes_first(
+  ladder: Ladder,
+  bandwidth: Kbps,
+  waiting: Size,
+  served: Size,
+) {
+  require waiting < ladder.call.people.size, served < ladder.call.people.size, waiting != served
+  require ladder.call.people[waiting].role == ladder.call.people[served].role
+
+  spec chosen = ladder.select(bandwidth)
+  spec is_passed_over = chosen[waiting] < best_useful(ladder.call.people[waiting])
+    and chosen[served] >= 1
+    and (chosen[waiting] == 0) == (chosen[served] == 1)
+  spec lacks = rows_lacking(ladder.call.people[waiting], chosen[waiting])
+  spec lacked = rows_lacking(ladder.call.people[served], chosen[served] - 1)
+  claim if is_passed_over { lacked > lacks or (lacked == lacks and served < waiting) }
+
+  if is_passed_over {
+    earlier_upgrades_are_made(
+      ladder,
+      bandwidth,
+      Upgrade { who: waiting, quality: chosen[waiting] + 1 },
+      Upgrade { who: served, quality: chosen[served] },
+    )
+  }
+}
+
 pub proof fn selection_holds(ladder: Ladder, from: Kbps, bandwidth: Kbps) {
   require from <= bandwidth <= ladder.holds_until(from)
   claim ladder.select(bandwidth) == ladder.select(from)
