@@ -26,3 +26,40 @@ test "$(tail -n 1 out)" = 'Video takes 119900 of the 119900 kbps left after audi
 "$PROGRAM" compare call.json > out
 grep -q '^0 to 127 kbps: the old formula sends more than is left after audio$' out
 grep -q '^339928 kbps and up: the old formula sends more than a tile can show$' out
+
+# Every range has the right speeds and rows. Here the ladder gives out first levels and then second
+# ones in the file's order, and the old formula gives a level from 128 + 200 times its rate.
+awk 'function video(who, quality) {
+  return quality ? 90 * 2 ^ quality "p at " rate[quality] + who : "no video"
+}
+function range(from, speeds,  who, level, old, ladder, rows) {
+  for (who = 0; who < 200; who++) {
+    old = ladder = 0
+    for (level = 1; level <= 3; level++) {
+      if (from < 128 || from >= 128 + 200 * (rate[level] + who)) old = level
+      if (level < 3 && from >= needs[who, level]) ladder = level
+    }
+    if (old != ladder) rows = rows " P" who " old: " video(who, old) " ladder: " video(who, ladder) "\n"
+  }
+  if (rows) printf "%s\n%s", speeds, rows
+}
+BEGIN {
+  rate[1] = 100; rate[2] = 500; rate[3] = 1500
+  paid = 128
+  changes[128] = 1
+  for (level = 1; level <= 3; level++) for (who = 0; who < 200; who++) {
+    changes[128 + 200 * (rate[level] + who)] = 1
+    if (level < 3) {
+      paid += level == 1 ? 100 + who : 400
+      needs[who, level] = paid
+      changes[paid] = 1
+    }
+  }
+  from = 0
+  for (kbps = 1; kbps <= 339928; kbps++) if (kbps in changes) {
+    range(from, (from == kbps - 1 ? from : from " to " kbps - 1) " kbps")
+    from = kbps
+  }
+  range(from, from " kbps and up")
+}' > expected
+sed '$d; s/: the old formula .*//' out | tr -s ' ' | cmp - expected
