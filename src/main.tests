@@ -148,6 +148,22 @@ test "a call that can't be read is refused, with the reason" with scenarios {
   })
 }
 
+test "a repeated field is refused" with scenarios {
+  with_tool(() => {
+    write_file("twice", `{"audio_kbps": 0, "audio_kbps": 1, "people": []}`)
+    expect run_command("ladder twice") == refused(`twice: "audio_kbps": appears twice`)
+  })
+}
+
+test "two people may have one name, and every command makes it safe to print" with scenarios {
+  twin = samples.camera("A\u{1b}\n", :listener, :height(180))
+  command = each("ladder call", "pick call 0", "compare call")
+  output = output_for(Call { audio_kbps: 0, people: [twin, twin] }, command)
+
+  // The first twin differs from 150 kbps, and both do in the ranges from 1000 and from 3000.
+  expect output.count("A\u{fffd}\u{fffd} ") == if command == "compare call" { 5 } else { 2 }
+}
+
 test "a name can't send control characters to the terminal" with scenarios {
   person = `{"name": "A\u001b\n", "tile": "hidden", "levels": []}`
   with_tool(() => {

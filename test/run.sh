@@ -28,3 +28,13 @@ code=0
 "$PROGRAM" ladder missing.json 2> err || code=$?
 test "$code" = 2
 grep -qF 'no such file or folder' err
+
+# Output that's lost to a full disk exits with 3.
+if [ -w /dev/full ]; then
+  for command in 'ladder call.json' 'pick call.json 1000' 'compare call.json'; do
+    code=0
+    "$PROGRAM" $command > /dev/full 2> err || code=$?
+    test "$code" = 3
+    grep -qF 'the output is incomplete' err
+  done
+fi
