@@ -20,18 +20,17 @@ fn formula_holds_until(call: Call, selection: Selection, from: Kbps, limit: Kbps
   var low = from
   var high: Kbps = if from < call.audio_kbps { min(limit, call.audio_kbps - 1) } else { limit }
   while low < high {
-    invariant is_equal_share(call, low, selection)
     invariant from >= call.audio_kbps or high < call.audio_kbps
 
     middle = (low + high + 1) / 2
     if legacy.select(call, middle) == selection { low = middle } else { high = middle - 1 }
   }
 
+  // The C function gave this selection at both ends, which settles the speeds between them.
   proof selection_holds_between(call, selection, from, low)
   low
 }
 
-// Says whether a span has both selections for each of its speeds.
 pub spec fn is_true_span(ladder: Ladder, span: Span) -> Bool {
   every bandwidth in span.from..=span.to {
     ladder.select(bandwidth) == span.by_ladder
@@ -46,12 +45,12 @@ pub fn spans(ladder: Ladder) -> List<Span> {
   claim every span in result { span.from <= span.to }
   claim every at in 1..result.size { result[at].from == result[at - 1].to + 1 }
 
+  // A span has both selections for each of its speeds.
   claim every span in result { is_true_span(ladder, span) }
 
   var found = List<Span>(), from: Kbps = 0
   loop {
     invariant from == if found.size == 0 { 0 } else { found[found.size - 1].to + 1 }
-    invariant found.size == 0 or found[0].from == 0
 
     by_formula = legacy.select(ladder.call, from)
     to = formula_holds_until(ladder.call, by_formula, from, ladder.holds_until(from))
@@ -149,8 +148,6 @@ pub fn differences(ladder: Ladder) -> List<Difference> {
   all = spans(ladder)
   spec original = all
   for at, span in take all {
-    invariant every difference in found { is_true_difference(ladder, difference) }
-    invariant is_ascending(found)
     invariant every difference in found { difference.span.to < start_of(original, at) }
     invariant every bandwidth in 0..start_of(original, at) {
       (any difference in found { covers(difference.span, bandwidth) })

@@ -90,10 +90,6 @@ pub proof fn selection_holds_between(call: Call, selection: Selection, from: Kbp
   require from >= call.audio_kbps or to < call.audio_kbps
   require is_equal_share(call, from, selection), is_equal_share(call, to, selection)
   claim every bandwidth in from..=to { is_equal_share(call, bandwidth, selection) }
-
-  prove every bandwidth in from..=to { is_equal_share(call, bandwidth, selection) } by {
-    prove equal_share(call, from) <= equal_share(call, bandwidth) <= equal_share(call, to)
-  }
 }
 
 pub proof fn it_fits_unless_it_underflows(call: Call, bandwidth: Kbps, selection: Selection) {

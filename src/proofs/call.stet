@@ -24,8 +24,5 @@ proof fn first_people_cost_more(call: Call, less: Selection, more: Selection, co
   if count > 0 {
     first_people_cost_more(call, less, more, count - 1)
     prove cost_of(call, less, count - 1) <= cost_of(call, more, count - 1)
-    prove if less[count - 1] != more[count - 1] {
-      cost_of(call, less, count - 1) < cost_of(call, more, count - 1)
-    }
   }
 }

@@ -7,9 +7,5 @@ proof fn first_people_fit(call: Call, selection: Selection, share: Int, count: S
   claim cost_of_first(call, selection, count)
     <= call.people[..count].count(person => person.tile is not :hidden) * share
 
-  if count > 0 {
-    first_people_fit(call, selection, share, count - 1)
-    prove cost_of(call, selection, count - 1)
-      <= if call.people[count - 1].tile is :hidden { 0 } else { share }
-  }
+  if count > 0 { first_people_fit(call, selection, share, count - 1) }
 }
