@@ -52,6 +52,10 @@ fn run(command: Command) {
 }
 
 fn main() -> u8 {
+  // Apart from `--help`, all of the output comes from one call of `run`.
+  claim never uses Stdout except [run, cli.read, cli.report]
+  claim run.calls.size <= 1
+
   options = cli.read<Options>("callshare") catch e { return cli.report(e) }
   run(options.command) catch failure {
     return match failure {

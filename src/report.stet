@@ -80,6 +80,12 @@ fn difference_table(call: Call, span: Span) -> Text {
 }
 
 fn difference_text(call: Call, difference: Difference) -> Text {
+  // The claims on the output are written with this function, so it needs one of its own.
+  claim result.starts_with(speeds_text(difference.span))
+  claim result.ends_with(
+    "{verdict_text(difference.verdict)}\n{difference_table(call, difference.span)}"
+  )
+
   Difference { span, verdict } = difference
   "{speeds_text(span)}: the old formula {verdict_text(verdict)}\n{difference_table(call, span)}"
 }
