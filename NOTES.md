@@ -7,7 +7,8 @@
 - **Does a sharp screen matter more than seeing everyone?** SPEC.md gives no order. Here everyone
   visible gets their lowest level before a screen or the speaker gets a second.
 - **Is the old function the media team's real one?** None was supplied, so it's written from
-  SPEC.md's description: an equal share for each visible person, in unsigned 32-bit kbps.
+  SPEC.md's description: an equal share for each visible person, in unsigned 32-bit kbps. If
+  the real one differs, its description in src/legacy.stet has to change with it.
 
 ## Rules that must always hold
 1. My video never takes more than the bandwidth that's left after audio. If audio takes it all, I

@@ -61,21 +61,38 @@ person's tile are left out. The rest are ordered by these rules, where each brea
 The viewer gets upgrades from the start of the ladder, until one doesn't fit.
 
 ## What's proved
-For every call and every speed, of the ladder's selection:
+For every call and every speed, of the ladder's selection, which is the one that `pick` formats:
 - Video never exceeds the bandwidth left after audio, and there's none if audio takes it all.
 - More bandwidth never lowers anyone's quality.
 - A hidden person gets no video. Nobody gets a level that they don't send, or one that's taller than
   the first to fill their tile.
 - Everyone gets the best level for their tile, unless there's a next upgrade that doesn't fit.
-- Rules 1 and 2 of the order hold, and within a role a larger tile gets video first.
+- All four rules of the order hold.
 
-The spans that `compare` works from cover every speed once, and have the ladder's selection for each.
+For every call, of a `compare` that runs to its end. Here "the old formula" is its description in
+src/legacy.stet, and not the C code:
+- A speed is in a printed range if, and only if, the two selections differ there. The ranges ascend,
+  and don't overlap.
+- The output is each of those ranges once, then the summary, and nothing else. A range has a row for
+  each person whose video differs, in the file's order, and no other row.
+- A range's selections and verdict are right at every one of its speeds.
+- The old formula is said to send too much only in the underflow. Where it "does better", its video
+  fits, nobody gets less, and it uses more bandwidth than the ladder. Where it "sends more than a
+  tile can show", the ladder already fills the tile of everyone who differs.
 
-## What's only tested or checked at run time
-- Nothing is proved of the C code, which runs in a sandbox. Each of its answers is checked to be no
-  video or a level that's sent.
-- The speeds at which the old selection changes are found by binary search. That relies on its
-  qualities only rising with the bandwidth, on each side of the underflow. Tests compare the result
-  with a sweep of every speed at which a small call can change, and try speeds near the 32-bit limit.
-- The rest of rules 3 and 4 is tested against a slow model.
-- Reading the file, the verdicts and the printed text are tested.
+The proofs start from the call as it was read. They settle which ranges, people and verdicts are
+printed. Turning a speed, a verdict, a row or the summary into text is only tested.
+
+## What's checked at run time
+Nothing is proved of the C code, which runs in a sandbox. Every answer that it gives is checked
+against the description, and the tool panics, with exit code 101, if one doesn't match. `compare` asks
+it about both ends of every range, and of every gap between ranges. So if you change the C formula,
+change the description too, and `stet prove` will say whether the search still finds every range.
+
+## What's only tested
+- That the C code follows the description at the speeds that `compare` doesn't ask about. Tests sweep
+  every speed at which a small call can change, and try speeds near the 32-bit limit.
+- The printed text, including its speeds, levels and totals, and that no range is split needlessly.
+  All three commands are compared with a slow model, src/model.tests, on generated calls of up to
+  eight people. test/large.sh checks every range and row for 200 visible people.
+- Reading the file and the arguments, and the exit codes.
