@@ -131,6 +131,16 @@ test "a level that's too tall still does better, if the tile could use more" wit
   expect output_for(Call { audio_kbps: 0, people }, "compare call").contains(expected)
 }
 
+test "a command's help is printed" with scenarios {
+  expected = """
+    usage: callshare pick CALL KBPS
+    show what the viewer gets at one speed
+      -h, --help
+    """
+
+  with_tool(() => { expect run_command("pick --help") == printed(expected) })
+}
+
 test "a speed that's out of range is refused" with scenarios {
   kbps = each("-1", "4294967296", "fast")
   with_tool(() => {
