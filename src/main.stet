@@ -56,6 +56,11 @@ fn main() -> u8 {
   claim never uses Stdout except [run, cli.read, cli.report]
   claim run.calls.size <= 1
 
+  // All output goes through a call that notices if it's lost, and the exit code says when it was.
+  claim Console.line never called and Console.print never called
+  claim (result == 3) == (io.with_stdout failed _)
+  claim if result == 0 { io.with_stdout returned _ }
+
   options = cli.read<Options>("callshare") catch e { return cli.report(e) }
   run(options.command) catch failure {
     return match failure {
