@@ -51,9 +51,18 @@ fn run(command: Command) {
   }
 }
 
+fn report_lost_output(e: io.Error) -> u8 {
+  io.report(3, "callshare: the output is incomplete: {e}")
+}
+
+fn show_help(lines: [LogLine]) -> u8 {
+  print(lines.map(line => "{line}\n").join("")) catch e { return report_lost_output(e) }
+  0
+}
+
 fn main() -> u8 {
   // Apart from `--help`, all of the output comes from one call of `run`.
-  claim never uses Stdout except [run, cli.read, cli.report]
+  claim never uses Stdout except [run, show_help, cli.read, cli.report]
   claim run.calls.size <= 1
 
   // All output goes through a call that notices if it's lost, and the exit code says when it was.
@@ -61,11 +70,14 @@ fn main() -> u8 {
   claim (result == 3) == (io.with_stdout failed _)
   claim if result == 0 { io.with_stdout returned _ }
 
-  options = cli.read<Options>("callshare") catch e { return cli.report(e) }
+  options = cli.read<Options>("callshare", prints_help: false) catch e {
+    return if e.reason is :help { show_help(e.help) } else { cli.report(e) }
+  }
+
   run(options.command) catch failure {
     return match failure {
       BadCall(bad) => io.report(2, "callshare: {system.unquoted_line(bad.message)}")
-      io.Error(e) => io.report(3, "callshare: the output is incomplete: {e}")
+      io.Error(e) => report_lost_output(e)
     }
   }
 
