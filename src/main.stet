@@ -41,6 +41,17 @@ fn run(command: Command) {
       and any read_call(_) returned call { shown == call }
   }
 
+  // `pick` and `ladder` print one text, which is about the call that was read, and nothing else.
+  claim if succeeds and command is :pick(_, _) {
+    any report.selection_text(_, _, _) returned text { io.printed() == text.bytes }
+  }
+
+  claim if succeeds and command is :ladder(_) {
+    any report.rungs_text(ladder) returned text {
+      io.printed() == text.bytes and any read_call(_) returned call { ladder.call == call }
+    }
+  }
+
   match command {
     :pick(file, kbps) => {
       ladder = Ladder(read_call(file))

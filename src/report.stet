@@ -3,7 +3,7 @@ import io
 import unicode
 import ./call { Call, Kbps, Person, Quality, max_kbps }
 import ./compare { Difference, Span, Verdict, is_exact }
-import ./ladder { Ladder }
+import ./ladder { Ladder, Rung }
 
 fn level_text(person: Person, quality: Quality) -> Text {
   if quality == 0 { return "no video" }
@@ -11,18 +11,36 @@ fn level_text(person: Person, quality: Quality) -> Text {
   "{level.height}p at {level.kbps}"
 }
 
+fn rung_row(call: Call, rung: Rung) -> List<Text> {
+  person = call.people[rung.upgrade.who]
+  ["{rung.needs_kbps}", person.name, person.role.name, level_text(person, rung.upgrade.quality)]
+}
+
 pub fn rungs_text(ladder: Ladder) -> Text {
-  var rows: List<List<Text>> = [["from kbps", "person", "role", "gets"]]
-  for rung in ladder.rungs {
-    person = ladder.call.people[rung.upgrade.who]
-    level = level_text(person, rung.upgrade.quality)
-    rows.push(["{rung.needs_kbps}", person.name, person.role.name, level])
+  // Below the heading, there's a row for each rung, in order, and no other row.
+  claim any unicode.format_table(rows, _) returned table_text {
+    result == table_text
+      and rows.size == 1 + ladder.rungs.size
+      and every at, rung in ladder.rungs { rows[1 + at] == rung_row(ladder.call, rung) }
   }
 
+  var rows: List<List<Text>> = [["from kbps", "person", "role", "gets"]]
+  for rung in ladder.rungs { rows.push(rung_row(ladder.call, rung)) }
   unicode.format_table(rows, [:right])
 }
 
 pub fn selection_text(call: Call, bandwidth: Kbps, selection: [Quality]) -> Text {
+  // There's a row for each person, in the call's order, with the video that was chosen for them.
+  claim any unicode.format_table(rows, _) returned table_text {
+    result.starts_with(table_text)
+      and rows.size == call.people.size
+      and every who, person in call.people {
+        rows[who].size == 2
+          and rows[who][0] == person.name
+          and rows[who][1] == level_text(person, selection[who])
+      }
+  }
+
   var rows = List<List<Text>>()
   for who, person in call.people { rows.push([person.name, level_text(person, selection[who])]) }
   used = call.video_kbps(selection)
