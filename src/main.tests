@@ -115,6 +115,42 @@ test "ladder prints each speed at which the model's choice changes" (
   expect output_for(sample, "ladder call") == model.upgrades(sample, 8 + 8 * 18)
 }
 
+test "every command matches the model when people send many levels" with scenarios {
+  people: List<Person> = [
+    samples.staircase("A", :height(each(4, 12)), 12),
+    samples.staircase("B", :height(7), 5),
+  ]
+
+  // Nothing changes above 3 + 2 * 24 kbps.
+  sample = Call { audio_kbps: 3, people }
+  expect output_for(sample, "compare call") == model.comparison(sample, 3 + 2 * 24)
+  expect output_for(sample, "ladder call") == model.upgrades(sample, 3 + 2 * 24)
+  expect output_for(sample, "pick call 30") == model.picked(sample, 30)
+}
+
+test "speeds at and past the 32-bit limit are printed exactly" with scenarios {
+  giant = Person { name: "A", tile: :height(90), levels: [Level { height: 90, kbps: 4294967295 }] }
+  sample = Call { audio_kbps: 0, people: [giant, Person { ..giant, name: "B" }] }
+  expect output_for(sample, "ladder call").lines()[1..]
+    == ["4294967295 A listener 90p at 4294967295", "8589934590 B listener 90p at 4294967295"]
+  expect output_for(sample, "pick call 4294967295").lines() == [
+    "A 90p at 4294967295",
+    "B no video",
+    "Video takes 4294967295 of the 4294967295 kbps left after audio.",
+  ]
+
+  expect output_for(sample, "compare call").lines() == [
+    "4294967295 kbps: the old formula gives someone less than the ladder does",
+    " A old: no video ladder: 90p at 4294967295",
+    "The selections differ in 1 range, and the old formula chooses poorly in 1.",
+  ]
+}
+
+test "a range that ends just below the highest speed isn't \"and up\"" with scenarios {
+  sample = Call { audio_kbps: 4294967295, people: [samples.staircase("A", :height(1), 1)] }
+  expect output_for(sample, "compare call").starts_with("1 to 4294967294 kbps: ")
+}
+
 test "a level that's too tall still does better, if the tile could use more" with scenarios {
   slides: List<Level> = [Level { height: 540, kbps: 400 }, Level { height: 1080, kbps: 5000 }]
   people: List<Person> = [

@@ -49,3 +49,9 @@ pub fn sketched(audio_kbps: Int, sketches: [Sketch], scale: Int = 1) -> Call {
 
   Call { audio_kbps: audio_kbps * scale, people }
 }
+
+// Someone who sends `count` levels: 1p at 2 kbps, 2p at 4, and so on.
+pub fn staircase(name: Str, tile: Tile, count: Size) -> Person {
+  levels = List.filled_by(count, at => Level { height: at + 1, kbps: 2 * (at + 1) })
+  Person { name, tile, levels }
+}
