@@ -45,6 +45,14 @@ test "audio may take the highest speed" {
     == [(149, 498, :overspends), (499, 1498, :overspends), (1499, max_kbps - 1, :overspends)]
 }
 
+test "the C function is asked about both ends of every span" {
+  for span in spans(Ladder(samples.standup())) {
+    expect [span.from, span.to].all(kbps => {
+      legacy.Legacy.divide.calls.any(asked => asked.args.bandwidth_kbps == kbps)
+    })
+  }
+}
+
 // Checks that the spans cover every speed once, that no range of differences is cut needlessly, and
 // that each span is right at the speeds that `tried` picks from it.
 fn check_spans(call: Call, tried: fn(Span) -> List<Kbps>) {
