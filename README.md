@@ -33,14 +33,17 @@ when audio alone exceeds the bandwidth, and finds the exact speeds at which the 
 The whole comparison is in examples/standup.txt. Each range includes both ends, and has the first of
 these verdicts that applies: the old formula sends more than is left after audio, gives someone less
 than the ladder does, does better, or sends more than a tile can show. All but the third count as
-poor choices. A bad argument or call file exits with 2, and lost output with 3.
+poor choices. A bad argument or call file exits with 2, and lost output with 3. If the reader closes
+the pipe early, as `head` may, the exit code is 141.
 
-The time and output of `compare` grow with the square of the number of visible people. If all their
-rates differ, 49 people take under 0.1 s, 1,000 take 7 s, and 3,000 take 36 s and 400 MB.
+The output of `compare` grows with the square of the number of visible people. If all their rates
+differ, 49 people take under 0.1 s, 1,000 take 7 s, and 3,000 take 36 s and 400 MB. Its time grows
+with the visible people's levels times the size of the whole call, so hidden people count too:
+49 visible people among 10,000 take 4 s, and among 100,000 take 50 s and 400 MB.
 
 ## The call file
 It describes the call as one viewer sees it, as examples/standup.json does. Speeds are whole kbps, up
-to 4,294,967,295, since the C function counts in 32 bits.
+to 4,294,967,295, since the C function counts in 32 bits. A height or a level's kbps is at least 1.
 
 | Field | Meaning |
 |-|-|
@@ -61,7 +64,7 @@ person's tile are left out. The rest are ordered by these rules, where each brea
 The viewer gets upgrades from the start of the ladder, until one doesn't fit.
 
 ## What's proved
-For every call and every speed, of the ladder's selection, which is the one that `pick` formats:
+For every call and every speed, of the ladder's selection, which is the one that `pick` prints:
 - Video never exceeds the bandwidth left after audio, and there's none if audio takes it all.
 - More bandwidth never lowers anyone's quality.
 - A hidden person gets no video. Nobody gets a level that they don't send, or one that's taller than
@@ -69,19 +72,25 @@ For every call and every speed, of the ladder's selection, which is the one that
 - Everyone gets the best level for their tile, unless there's a next upgrade that doesn't fit.
 - All four rules of the order hold.
 
+`pick` prints a row for each person, with their own video, and `ladder` a row for each upgrade, in order.
+
 For every call, of a `compare` that runs to its end. Here "the old formula" is its description in
 src/legacy.stet, and not the C code:
 - A speed is in a printed range if, and only if, the two selections differ there. The ranges ascend,
   and don't overlap.
-- The output is each of those ranges once, then the summary, and nothing else. A range has a row for
-  each person whose video differs, in the file's order, and no other row.
+- The output is one text for each of those ranges, then the summary, and nothing else. That text
+  starts with the range's speeds, and ends with its verdict and a table. The table has a row for each
+  person whose video differs, in the file's order, and no other row.
 - A range's selections and verdict are right at every one of its speeds.
 - The old formula is said to send too much only in the underflow. Where it "does better", its video
   fits, nobody gets less, and it uses more bandwidth than the ladder. Where it "sends more than a
   tile can show", the ladder already fills the tile of everyone who differs.
 
-The proofs start from the call as it was read. They settle which ranges, people and verdicts are
-printed. Turning a speed, a verdict, a row or the summary into text is only tested.
+The tool returns 3 exactly when a write to standard output fails, and never 0 unless one succeeded.
+
+The proofs start from the call as it was read. They settle which ranges, rows and verdicts are
+printed. Turning a speed, a level, a verdict, a row or a summary into text is only tested, including
+that a row of `compare` or `ladder` names the right person, and that nothing else is in that text.
 
 ## What's checked at run time
 Nothing is proved of the C code, which runs in a sandbox. Every answer that it gives is checked
@@ -94,5 +103,7 @@ change the description too, and `stet prove` will say whether the search still f
   every speed at which a small call can change, and try speeds near the 32-bit limit.
 - The printed text, including its speeds, levels and totals, and that no range is split needlessly.
   All three commands are compared with a slow model, src/model.tests, on generated calls of up to
-  eight people. test/large.sh checks every range and row for 200 visible people.
-- Reading the file and the arguments, and the exit codes.
+  eight people, and on calls with up to twelve levels. test/large.sh checks every range and row for
+  200 visible people.
+- That `compare` runs to its end, and asks the C function about both ends of every range and gap.
+- Reading the file and the arguments, and the other exit codes.
