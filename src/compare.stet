@@ -20,6 +20,7 @@ fn formula_holds_until(call: Call, selection: Selection, from: Kbps, limit: Kbps
   var low = from
   var high: Kbps = if from < call.audio_kbps { min(limit, call.audio_kbps - 1) } else { limit }
   while low < high {
+    // The search never crosses the speed at which the underflow ends.
     invariant from >= call.audio_kbps or high < call.audio_kbps
 
     middle = (low + high + 1) / 2
