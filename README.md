@@ -86,7 +86,7 @@ src/legacy.stet, and not the C code:
   fits, nobody gets less, and it uses more bandwidth than the ladder. Where it "sends more than a
   tile can show", the ladder already fills the tile of everyone who differs.
 
-The tool returns 3 exactly when a write to standard output fails, and never 0 unless one succeeded.
+Unless a closed pipe or a panic stops it, the tool exits with 3 exactly when writing its output fails.
 
 The proofs start from the call as it was read. They settle which ranges, rows and verdicts are
 printed. Turning a speed, a level, a verdict, a row or a summary into text is only tested, including

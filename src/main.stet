@@ -72,9 +72,9 @@ fn show_help(lines: [LogLine]) -> u8 {
 }
 
 fn main() -> u8 {
-  // Apart from `--help`, all of the output comes from one call of `run`.
+  // All of the output is either the help or comes from one call of `run`.
   claim never uses Stdout except [run, show_help, cli.read, cli.report]
-  claim run.calls.size <= 1
+  claim run.calls.size + show_help.calls.size <= 1
 
   // All output goes through a call that notices if it's lost, and the exit code says when it was.
   claim Console.line never called and Console.print never called
