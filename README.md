@@ -51,7 +51,12 @@ to 4,294,967,295, since the C function counts in 32 bits. A height or a level's 
 | `people[].name` | A label for the output |
 | `people[].role` | `"screen"`, `"speaker"` or, by default, `"listener"` |
 | `people[].tile` | `{"height": 360}`, in pixels, or `"hidden"` |
+| `people[].needs_height` | Optional. The height that their video needs, in pixels |
 | `people[].levels` | What they send, as `{"height": 180, "kbps": 150}`. Each needs more kbps than the one before, and at least its height |
+
+Take the least of a person's `needs_height`, their tile's height and their tallest level's height.
+Their *needed level* is the first that's at least that tall, and their need is *met* when they get
+that level or a later one. Someone who's hidden, or sends no levels, has no need.
 
 ## The ladder
 An upgrade raises one visible person by one level. Levels that are taller than the first to fill the

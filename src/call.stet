@@ -20,7 +20,15 @@ pub type Levels = List<Level>
 pub type Role = screen | speaker | listener
 pub type Tile = hidden | height(Pixels)
 
-pub data Person { name: Text, role: Role = :listener, tile: Tile, levels: Levels }
+pub data Person {
+  name: Text,
+  role: Role = :listener,
+  tile: Tile,
+  needs_height: Pixels? = none,
+  levels: Levels,
+}
+
+pub Person is Json { null_is_none = false }
 
 pub data Call { audio_kbps: Kbps, people: List<Person> }
 
@@ -36,6 +44,30 @@ pub fn Person.kbps_at(self, quality: Quality) -> Kbps {
   require quality <= @levels.size
 
   if quality == 0 { 0 } else { @levels[quality - 1].kbps }
+}
+
+// The lowest quality that meets the person's need. It's 0, which every quality meets, if they have
+// no need.
+pub fn Person.needed_quality(self) -> Quality {
+  claim never panics
+  claim result <= @levels.size
+  claim (result == 0) == (@needs_height is none or @tile is :hidden or @levels.is_empty())
+
+  // A level meets the need if it's as tall as was asked, fills the tile, or is as tall as any.
+  claim if @needs_height is some(asked) and @tile is :height(rows) {
+    every at, level in @levels {
+      (at + 1 >= result)
+        == (level.height >= asked
+          or level.height >= rows
+          or every other in @levels { other.height <= level.height })
+    }
+  }
+
+  asked = @needs_height else return 0
+  :height(tile) = @tile else return 0
+  tallest = @levels.last() else return 0
+  height = min(asked, min(tile, tallest.height))
+  @levels.partition_point(level => level.height < height) + 1
 }
 
 // Says whether a selection gives each person either no video or a level that they send.

@@ -1,4 +1,4 @@
-import ./samples
+import ./samples { camera, needing }
 
 fn read_person(fields: Str) -> Person {
   json.decode_strict<Call>(
@@ -28,6 +28,44 @@ test "a missing tile and numbers out of range are refused" {
   )
 
   expect read_person(fields) fails json.Error { .. }
+}
+
+test "a need has the same limits as a tile's height" {
+  height = each(1, 720, Int.max_value())
+  person =
+    read_person(`"levels": [], "tile": {"height": ` + "{height}}, \"needs_height\": {height}")
+  expect person.tile == :height(height) and person.needs_height == height
+}
+
+test "any other need is refused, even for someone who's hidden" {
+  value = each("0", "-1", "1.5", "9223372036854775808", `"720"`, "null", "true", "[720]")
+  expect read_person(`"tile": "hidden", "levels": [], "needs_height": ` + value) fails json.Error {
+    path: "people[0].needs_height",
+    ..,
+  }
+}
+
+test "the needed level is the first that's as tall as the need" {
+  person = camera("A", :listener, :height(1080))
+  expect [1, 180, 181, 360, 361].map(height => needing(height, person).needed_quality())
+    == [1, 1, 2, 2, 3]
+}
+
+test "a need goes no higher than the tile, or than the first of the tallest levels" {
+  expect needing(720, camera("A", :listener, :height(200))).needed_quality() == 2
+  levels: List<Level> = [
+    Level { height: 180, kbps: 100 },
+    Level { height: 360, kbps: 300 },
+    Level { height: 360, kbps: 450 },
+  ]
+
+  expect needing(1080, Person { name: "A", tile: :height(1080), levels }).needed_quality() == 2
+}
+
+test "someone has no need if they state none, are hidden or send nothing" {
+  expect camera("A", :screen, :height(360)).needed_quality() == 0
+  expect needing(360, camera("A", :screen, :hidden)).needed_quality() == 0
+  expect needing(360, Person { name: "A", tile: :height(360), levels: [] }).needed_quality() == 0
 }
 
 test "a selection costs the sum of its levels" {

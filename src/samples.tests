@@ -1,5 +1,5 @@
 // Calls that the tests of several modules share.
-import ./call { Call, Level, Person, Role, Tile }
+import ./call { Call, Level, Person, Pixels, Role, Tile }
 
 // Someone who sends 180p at 150 kbps, 360p at 500 and 720p at 1500.
 pub fn camera(name: Str, role: Role, tile: Tile) -> Person {
@@ -10,6 +10,10 @@ pub fn camera(name: Str, role: Role, tile: Tile) -> Person {
   ]
 
   Person { name, role, tile, levels }
+}
+
+pub fn needing(height: Pixels, person: Person) -> Person {
+  Person { ..person, needs_height: height }
 }
 
 pub fn standup() -> Call {
