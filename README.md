@@ -61,7 +61,11 @@ that level or a later one. Someone who's hidden, or sends no levels, has no need
 ## The ladder
 An upgrade raises one visible person by one level. Levels that are taller than the first to fill the
 person's tile are left out. The rest are ordered by these rules, where each breaks the ties of the last:
-1. Everyone's lowest level comes before anyone's second.
+1. The four stages go in order:
+   1. The lowest level of each screen, each speaker, and each listener with a need.
+   2. The further upgrades of those with a need, up to their needed level.
+   3. The lowest level of each other listener.
+   4. All the rest.
 2. Screens come before speakers, and speakers before listeners.
 3. The tile whose height most exceeds that of its present video comes first.
 4. People go in the file's order.

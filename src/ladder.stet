@@ -72,18 +72,27 @@ fn shortfall(person: Person, quality: Quality) -> Int {
   if quality == 0 { tile } else { tile - person.levels[quality - 1].height }
 }
 
-// Upgrades are made in ascending order of this key. Everyone's lowest level comes before anyone's
-// second. Within each of those two stages screens go first, then speakers, and within a role the
-// tile that lacks the most pixels.
+// The stage of the ladder that raises a person to this quality. Screens, speakers and those with a
+// need are seen (1), needs are met (2), the other listeners are seen (3), and the rest follows (4).
+fn stage(person: Person, quality: Quality) -> Int {
+  needed = person.needed_quality()
+  if quality == 1 {
+    return if person.role != :listener or needed > 0 { 1 } else { 3 }
+  }
+
+  if quality <= needed { 2 } else { 4 }
+}
+
+// Upgrades are made in ascending order of this key. Within each stage screens go first, then
+// speakers, and within a role the tile that lacks the most pixels.
 fn rank(call: Call, upgrade: Upgrade) -> (Int, Int, Int, Int, Int) {
   require upgrade.who < call.people.size
   require 1 <= upgrade.quality <= call.people[upgrade.who].levels.size
   claim never panics
 
   person = call.people[upgrade.who]
-  stage = if upgrade.quality == 1 { 0 } else { 1 }
   lacking = shortfall(person, upgrade.quality - 1)
-  (stage, precedence(person.role), -lacking, upgrade.who, upgrade.quality)
+  (stage(person, upgrade.quality), precedence(person.role), -lacking, upgrade.who, upgrade.quality)
 }
 
 fn ordered_upgrades(call: Call) -> List<Upgrade> {
@@ -221,26 +230,68 @@ spec fn outranks(one: Role, other: Role) -> Bool {
   (one == :screen and other != :screen) or (one == :speaker and other == :listener)
 }
 
-// Of any two people, the one with the more important role gets video first, and gets all that their
-// tile can show before the other goes past their lowest level. Nobody goes past it while someone
-// who could be seen has no video.
+spec fn is_listener_without_need(person: Person) -> Bool {
+  person.role == :listener and person.needed_quality() == 0
+}
+
+// While one person's need is unmet, nothing is spent on anyone that could wait.
+pub proof fn needs_come_first(ladder: Ladder, bandwidth: Kbps, unmet: Size, other: Size) {
+  require unmet < ladder.call.people.size, other < ladder.call.people.size
+
+  spec chosen = ladder.select(bandwidth)
+  spec needed = ladder.call.people[unmet].needed_quality()
+  spec person = ladder.call.people[other]
+  claim if chosen[unmet] < needed {
+    if person.needed_quality() > 0 {
+      chosen[other] <= person.needed_quality()
+    } else if person.role == :listener {
+      chosen[other] == 0
+    } else {
+      chosen[other] <= 1
+    }
+  }
+
+  if needed >= 1 and chosen[other] >= 1 {
+    earlier_upgrades_are_made(
+      ladder,
+      bandwidth,
+      Upgrade { who: unmet, quality: needed },
+      Upgrade { who: other, quality: chosen[other] },
+    )
+  }
+}
+
+// Of any two people, the one with the more important role gets video first, has their need met
+// before the other goes past their lowest level, and gets all that their tile can show before the
+// other goes past both that level and their own need. Nobody goes past both while someone who could
+// be seen has no video, and only a listener without a need waits to be seen while needs are met.
 pub proof fn roles_are_respected(ladder: Ladder, bandwidth: Kbps, one: Size, other: Size) {
   require one < ladder.call.people.size, other < ladder.call.people.size
 
   spec chosen = ladder.select(bandwidth)
   spec best = best_useful(ladder.call.people[one])
+  spec needed = ladder.call.people[one].needed_quality()
   spec comes_first = outranks(ladder.call.people[one].role, ladder.call.people[other].role)
+  spec has_extra = chosen[other] >= 2 and chosen[other] > ladder.call.people[other].needed_quality()
   claim if comes_first and chosen[other] >= 1 and best >= 1 { chosen[one] >= 1 }
-  claim if comes_first and chosen[other] >= 2 { chosen[one] == best }
-  claim if chosen[other] >= 2 and best >= 1 { chosen[one] >= 1 }
+  claim if comes_first and chosen[other] >= 2 { chosen[one] >= needed }
+  claim if comes_first and has_extra { chosen[one] == best }
+  claim if chosen[other] >= 2 and best >= 1 {
+    chosen[one] >= 1 or (is_listener_without_need(ladder.call.people[one]) and not has_extra)
+  }
 
   if best >= 1 and chosen[other] >= 1 {
     spec held = Upgrade { who: other, quality: chosen[other] }
     earlier_upgrades_are_made(ladder, bandwidth, Upgrade { who: one, quality: 1 }, held)
     earlier_upgrades_are_made(ladder, bandwidth, Upgrade { who: one, quality: best }, held)
+    if needed >= 1 {
+      earlier_upgrades_are_made(ladder, bandwidth, Upgrade { who: one, quality: needed }, held)
+    }
   }
 }
 
+// Of two people with one role, the larger tile is seen first, unless they're listeners and only the
+// smaller has a need.
 pub proof fn a_larger_tile_gets_video_first(
   ladder: Ladder,
   bandwidth: Kbps,
@@ -255,7 +306,11 @@ pub proof fn a_larger_tile_gets_video_first(
     and large > small
 
   spec chosen = ladder.select(bandwidth)
-  claim if chosen[other] >= 1 { chosen[one] >= 1 }
+  claim if chosen[other] >= 1 {
+    chosen[one] >= 1
+      or (is_listener_without_need(ladder.call.people[one])
+        and ladder.call.people[other].needed_quality() > 0)
+  }
 
   if chosen[other] >= 1 {
     earlier_upgrades_are_made(
@@ -263,6 +318,38 @@ pub proof fn a_larger_tile_gets_video_first(
       bandwidth,
       Upgrade { who: one, quality: 1 },
       Upgrade { who: other, quality: 1 },
+    )
+  }
+}
+
+// It's for claims, so it doesn't call `stage`.
+spec fn due_stage(person: Person, quality: Int) -> Int {
+  if quality > max(person.needed_quality(), 1) { return 4 }
+  if is_listener_without_need(person) { return 3 }
+  if quality > 1 { 2 } else { 1 }
+}
+
+// If someone is still waiting for an upgrade, then nobody has one from a later stage, or one from
+// the same stage with a less important role.
+pub proof fn stages_go_in_order(ladder: Ladder, bandwidth: Kbps, waiting: Size, served: Size) {
+  require waiting < ladder.call.people.size, served < ladder.call.people.size
+
+  spec chosen = ladder.select(bandwidth)
+  spec people = ladder.call.people
+  spec is_passed_over = chosen[waiting] < best_useful(people[waiting]) and chosen[served] >= 1
+  spec awaited = due_stage(people[waiting], chosen[waiting] + 1)
+  spec reached = due_stage(people[served], chosen[served])
+  claim if is_passed_over {
+    reached < awaited
+      or (reached == awaited and not outranks(people[waiting].role, people[served].role))
+  }
+
+  if is_passed_over {
+    earlier_upgrades_are_made(
+      ladder,
+      bandwidth,
+      Upgrade { who: waiting, quality: chosen[waiting] + 1 },
+      Upgrade { who: served, quality: chosen[served] },
     )
   }
 }
@@ -287,7 +374,8 @@ pub proof fn the_neediest_tile_goes_first(
   spec chosen = ladder.select(bandwidth)
   spec is_passed_over = chosen[waiting] < best_useful(ladder.call.people[waiting])
     and chosen[served] >= 1
-    and (chosen[waiting] == 0) == (chosen[served] == 1)
+    and due_stage(ladder.call.people[waiting], chosen[waiting] + 1)
+      == due_stage(ladder.call.people[served], chosen[served])
   spec lacks = rows_lacking(ladder.call.people[waiting], chosen[waiting])
   spec lacked = rows_lacking(ladder.call.people[served], chosen[served] - 1)
   claim if is_passed_over { lacked > lacks or (lacked == lacks and served < waiting) }

@@ -1,6 +1,6 @@
 import ./call { Level, max_kbps }
 import ./model
-import ./samples { Sketch, camera }
+import ./samples { Sketch, Small, camera, needing }
 
 fn order_of(people: List<Person>) -> Text {
   rungs = Ladder(Call { audio_kbps: 0, people }).rungs
@@ -24,6 +24,36 @@ test "the tile that lacks the most pixels goes first, and a tie goes by the call
   ]
 
   expect order_of(people) == "B1 A1 C1 B2 B3 A2 C2 A3 C3"
+}
+
+test "a listener's need comes after the screen is seen, and before it improves" {
+  people: List<Person> = [
+    camera("A", :listener, :height(720)),
+    needing(360, camera("B", :listener, :height(720))),
+    camera("C", :screen, :height(360)),
+  ]
+
+  expect order_of(people) == "C1 B1 B2 A1 C2 A2 A3 B3"
+}
+
+test "needs are met by role, then by the pixels lacking, and then in the call's order" {
+  people: List<Person> = [
+    needing(720, camera("A", :listener, :height(360))),
+    needing(360, camera("B", :listener, :height(720))),
+    needing(360, camera("C", :listener, :height(360))),
+    needing(720, camera("D", :speaker, :height(361))),
+  ]
+
+  expect order_of(people) == "D1 B1 A1 C1 D2 D3 B2 A2 C2 B3"
+}
+
+test "a need that the lowest level meets still puts a listener first" {
+  people: List<Person> = [
+    camera("A", :listener, :height(360)),
+    needing(1, camera("B", :listener, :height(180))),
+  ]
+
+  expect order_of(people) == "B1 A1 A2"
 }
 
 test "a tile gets no level that's taller than the first to fill it" {
@@ -61,6 +91,19 @@ test "an upgrade arrives at exactly the speed that pays for it" {
 
 test "it matches the model at every speed" (audio_kbps: u8, sketches: [Sketch; 5]) {
   sample = samples.sketched(audio_kbps % 8, sketches)
+  ladder = Ladder(sample)
+  for bandwidth in 0..=8 + 5 * 18 {
+    expect ladder.select(bandwidth).map(quality => Int(quality))
+      == model.by_ladder(sample, bandwidth)
+  }
+}
+
+test "it matches the model at every speed when people have needs" (
+  audio_kbps: u8,
+  sketches: [Sketch; 5],
+  needs: [Small?; 5],
+) {
+  sample = samples.with_needs(samples.sketched(audio_kbps % 8, sketches), needs)
   ladder = Ladder(sample)
   for bandwidth in 0..=8 + 5 * 18 {
     expect ladder.select(bandwidth).map(quality => Int(quality))

@@ -5,11 +5,13 @@ import ./model
 import ./samples { Sketch }
 
 const standup: [u8] = embed "../examples/standup.json"
+const lecture: [u8] = embed "../examples/lecture.json"
 const standup_comparison: [u8] = embed "../examples/standup.txt"
 
 fn with_tool(scene: fn()) {
   scenarios.run(main, autostart: false, () => {
     write_file("standup.json", standup)
+    write_file("lecture.json", lecture)
     scene()
   })
 }
@@ -32,6 +34,27 @@ test "ladder lists each upgrade with the speed that it needs" with scenarios {
 
   with_tool(() => {
     expect run_command("ladder standup.json") == printed(expected)
+  })
+}
+
+test "ladder meets the needs before the other listeners are seen" with scenarios {
+  expected = """
+    from kbps  person  role      gets
+          328  Slides  screen    360p at 200
+          478  Bo      speaker   180p at 150
+          628  Sign    listener  180p at 150
+         1228  Slides  screen    720p at 800
+         1578  Sign    listener  360p at 500
+         1728  Di      listener  180p at 150
+         1878  Ann     listener  180p at 150
+         3078  Slides  screen    1080p at 2000
+         3428  Bo      speaker   360p at 500
+         4428  Bo      speaker   720p at 1500
+         4778  Di      listener  360p at 500
+    """
+
+  with_tool(() => {
+    expect run_command("ladder lecture.json") == printed(expected)
   })
 }
 

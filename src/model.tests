@@ -2,18 +2,38 @@
 // one.
 import ./call { Call, Person }
 
+// The quality of a person's needed level, or none if they have no need.
+fn need(person: Person) -> Int? {
+  :height(tile) = person.tile else return none
+  tallest = try person.levels.map(level => Int(level.height)).max()
+  least = try [Int(try person.needs_height), tile, tallest].min()
+  1 + try person.levels.find_where(level => level.height >= least)
+}
+
+fn is_unmet(person: Person, quality: Int) -> Bool {
+  need(person) is some(needed) and quality < needed
+}
+
+// The stage of the next upgrade for someone who has this quality.
+fn next_stage(person: Person, quality: Int) -> Int {
+  if quality == 0 and (person.role is :screen | :speaker or need(person) is not none) { return 1 }
+  if is_unmet(person, quality) { return 2 }
+  if quality == 0 { 3 } else { 4 }
+}
+
 // Picks the next upgrade afresh at every step.
 pub fn by_ladder(call: Call, bandwidth: Int) -> List<Int> {
   var qualities = List.filled(call.people.size, 0)
   loop {
-    var wishes = List<(Bool, Bool, Bool, Int, Int)>()
+    var wishes = List<(Int, Bool, Bool, Int, Int)>()
     for who, person in call.people {
       :height(tile) = person.tile else continue
       next = person.levels.get(qualities[who]) else continue
       if person.levels.any(level => tile <= level.height < next.height) { continue }
       has_video = qualities[who] > 0
       height = if has_video { person.levels[qualities[who] - 1].height } else { 0 }
-      wishes.push((has_video, person.role != :screen, person.role != :speaker, height - tile, who))
+      stage = next_stage(person, qualities[who])
+      wishes.push((stage, person.role != :screen, person.role != :speaker, height - tile, who))
     }
 
     first = wishes.min() else return qualities

@@ -28,7 +28,7 @@ pub fn standup() -> Call {
   Call { audio_kbps: 128, people }
 }
 
-type Small = Int where 1 <= it <= 6
+pub type Small = Int where 1 <= it <= 6
 
 // A generated person. The numbers are few and small, so that ties are common and a test can try
 // every speed.
@@ -52,6 +52,13 @@ pub fn sketched(audio_kbps: Int, sketches: [Sketch], scale: Int = 1) -> Call {
   }
 
   Call { audio_kbps: audio_kbps * scale, people }
+}
+
+// The same call, where each person states the need that's at their index, if there's one.
+pub fn with_needs(call: Call, heights: [Small?]) -> Call {
+  var people = copy call.people
+  for who, height in heights { people[who].needs_height = height }
+  Call { ..call, people }
 }
 
 // Someone who sends `count` levels: 1p at 2 kbps, 2p at 4, and so on.
