@@ -2,7 +2,7 @@
 import server/scenarios { CommandResult, run_command, start_command, write_file }
 import ./call { Level, Person }
 import ./model
-import ./samples { Sketch }
+import ./samples { Sketch, Small }
 
 const standup: [u8] = embed "../examples/standup.json"
 const lecture: [u8] = embed "../examples/lecture.json"
@@ -72,6 +72,37 @@ test "pick shows what each person gets" with scenarios {
   })
 }
 
+test "pick shows a need that's unmet, and not one that's met" with scenarios {
+  expected = """
+    Ann     no video
+    Sign    180p at 150  needs 360p at 500
+    Bo      180p at 150
+    Slides  720p at 800
+    Di      no video
+    Video takes 1100 of the 1449 kbps left after audio.
+    """
+
+  with_tool(() => {
+    expect run_command("pick lecture.json 1577") == printed(expected)
+    expect not run_command("pick lecture.json 1578").stdout.contains("needs")
+  })
+}
+
+test "pick lines up the needs, and ends no line in spaces" with scenarios {
+  expected = """
+    Ann     no video
+    Sign    no video     needs 360p at 500
+    Bo      no video
+    Slides  360p at 200  needs 720p at 800
+    Di      no video
+    Video takes 200 of the 200 kbps left after audio.
+    """
+
+  with_tool(() => {
+    expect run_command("pick lecture.json 328") == printed(expected)
+  })
+}
+
 test "compare lists each range, and who differs in it" with scenarios {
   with_tool(() => {
     expect run_command("compare standup.json")
@@ -127,6 +158,16 @@ test "compare prints what the model finds by trying every speed" (
 test "pick prints what the model chooses" (audio_kbps: u8, sketches: [Sketch; 8], kbps: u8)
     with scenarios {
   sample = samples.sketched(audio_kbps % 8, sketches)
+  expect output_for(sample, "pick call {kbps % 64}") == model.picked(sample, kbps % 64)
+}
+
+test "pick prints what the model chooses when people have needs" (
+  audio_kbps: u8,
+  sketches: [Sketch; 8],
+  needs: [Small?; 8],
+  kbps: u8,
+) with scenarios {
+  sample = samples.with_needs(samples.sketched(audio_kbps % 8, sketches), needs)
   expect output_for(sample, "pick call {kbps % 64}") == model.picked(sample, kbps % 64)
 }
 
@@ -214,6 +255,17 @@ test "a call that can't be read is refused, with the reason" with scenarios {
     write_file("typo", `{"audio_kbps": 0, "people": [], "peple": []}`)
     expect run_command("ladder typo")
       == refused("typo: line 1: peple isn't allowed here. Did you mean people?")
+  })
+}
+
+test "a need of 0 is refused" with scenarios {
+  levels =
+    `[{"height": 180, "kbps": 150}, {"height": 360, "kbps": 500}, {"height": 720, "kbps": 1500}]`
+  person = `{"name": "Ann", "tile": {"height": 180}, "needs_height": 0, "levels": ` + levels + "}"
+  with_tool(() => {
+    write_file("zero", `{"audio_kbps": 64, "people": [` + person + "]}")
+    expect run_command("pick zero 500")
+      == refused(`zero: "people[0].needs_height": must be at least 1`)
   })
 }
 

@@ -149,7 +149,15 @@ pub fn comparison(call: Call, top: Int) -> Text {
 pub fn picked(call: Call, bandwidth: Int) -> Text {
   qualities = by_ladder(call, bandwidth)
   var text = ""
-  for who, person in call.people { text.add("{person.name} {video(person, qualities[who])}\n") }
+  for who, person in call.people {
+    text.add("{person.name} {video(person, qualities[who])}")
+    if need(person) is some(needed) and qualities[who] < needed {
+      text.add(" needs {video(person, needed)}")
+    }
+
+    text.add("\n")
+  }
+
   left = max(bandwidth - call.audio_kbps, 0)
   text + "Video takes {cost(call, qualities)} of the {left} kbps left after audio.\n"
 }

@@ -29,20 +29,30 @@ pub fn rungs_text(ladder: Ladder) -> Text {
   unicode.format_table(rows, [:right])
 }
 
+fn choice_row(person: Person, quality: Quality) -> List<Text> {
+  // It has the person's video, and then their needed level if, and only if, that's unmet.
+  claim result.size == if quality < person.needed_quality() { 3 } else { 2 }
+  claim result[0] == person.name and result[1] == level_text(person, quality)
+  claim if result.size == 3 {
+    result[2] == "needs {level_text(person, person.needed_quality())}"
+  }
+
+  var row: List<Text> = [person.name, level_text(person, quality)]
+  needed = person.needed_quality()
+  if quality < needed { row.push("needs {level_text(person, needed)}") }
+  row
+}
+
 pub fn selection_text(call: Call, bandwidth: Kbps, selection: [Quality]) -> Text {
   // There's a row for each person, in the call's order, with the video that was chosen for them.
   claim any unicode.format_table(rows, _) returned table_text {
     result.starts_with(table_text)
       and rows.size == call.people.size
-      and every who, person in call.people {
-        rows[who].size == 2
-          and rows[who][0] == person.name
-          and rows[who][1] == level_text(person, selection[who])
-      }
+      and every who, person in call.people { rows[who] == choice_row(person, selection[who]) }
   }
 
   var rows = List<List<Text>>()
-  for who, person in call.people { rows.push([person.name, level_text(person, selection[who])]) }
+  for who, person in call.people { rows.push(choice_row(person, selection[who])) }
   used = call.video_kbps(selection)
   left = call.left_after_audio(bandwidth)
   unicode.format_table(rows, []) + "Video takes {used} of the {left} kbps left after audio.\n"
