@@ -31,10 +31,12 @@ when audio alone exceeds the bandwidth, and finds the exact speeds at which the 
       Cy  old: no video  ladder: 540p at 400
 
 The whole comparison is in examples/standup.txt. Each range includes both ends, and has the first of
-these verdicts that applies: the old formula sends more than is left after audio, gives someone less
-than the ladder does, does better, or sends more than a tile can show. All but the third count as
-poor choices. A bad argument or call file exits with 2, and lost output with 3. If the reader closes
-the pipe early, as `head` may, the exit code is 141.
+these verdicts that applies: the old formula sends more than is left after audio, misses a need that
+the ladder meets, gives someone less than the ladder does, does better, or sends more than a tile can
+show. All but "does better" count as poor choices.
+
+A bad argument or call file exits with 2, and lost output with 3. If the reader closes the pipe
+early, as `head` may, the exit code is 141.
 
 The output of `compare` grows with the square of the number of visible people. If all their rates
 differ, 49 people take under 0.1 s, 1,000 take 7 s, and 3,000 take 36 s and 400 MB. Its time grows

@@ -68,6 +68,7 @@ pub fn spans(ladder: Ladder) -> List<Span> {
 // How the old formula's selection differs from the ladder's.
 pub type Verdict =
   | overspends    // It sends more than the bandwidth that's left after audio.
+  | misses_need   // It misses a need that the ladder meets.
   | shortchanges  // It gives someone less than the ladder does.
   | does_better   // Nobody gets less, and someone gets more that their tile can show.
   | wastes        // All that it adds is too large for its tile.
@@ -76,6 +77,7 @@ pub type Verdict =
 pub spec fn due_verdict(call: Call, span: Span, bandwidth: Int) -> Verdict? {
   if span.by_formula == span.by_ladder { return none }
   if video_cost(call, span.by_formula) > max(bandwidth - call.audio_kbps, 0) { return :overspends }
+  if any who in 0..call.people.size { loses_need(call, span, who) } { return :misses_need }
   if any who in 0..call.people.size { gain(span, who) < 0 } { return :shortchanges }
   if any who in 0..call.people.size { gain(span, who) > 0 and has_room(call, span, who) } {
     return :does_better
@@ -87,6 +89,12 @@ pub spec fn due_verdict(call: Call, span: Span, bandwidth: Int) -> Verdict? {
 // How many more levels the old formula gives a person than the ladder does.
 spec fn gain(span: Span, who: Int) -> Int {
   (span.by_formula.get(who) else 0) - (span.by_ladder.get(who) else 0)
+}
+
+// Says whether the ladder meets the person's need, and the old formula doesn't.
+spec fn loses_need(call: Call, span: Span, who: Int) -> Bool {
+  person = call.people.get(who) else return false
+  (span.by_formula.get(who) else 0) < person.needed_quality() <= (span.by_ladder.get(who) else 0)
 }
 
 // Says whether the person's tile could use a better level than the ladder gives them.
@@ -101,6 +109,12 @@ pub fn Span.verdict(self, call: Call) -> Verdict? {
 
   if @by_formula == @by_ladder { return none }
   if call.video_kbps(@by_formula) > call.left_after_audio(@from) { return :overspends }
+
+  for who, person in call.people {
+    invariant every i in 0..who { not loses_need(call, self, i) }
+
+    if @by_formula[who] < person.needed_quality() <= @by_ladder[who] { return :misses_need }
+  }
 
   var is_better = false
   for who, person in call.people {
@@ -213,6 +227,19 @@ pub proof fn verdicts_are_fair(ladder: Ladder, span: Span) {
 
   // It overspends only in the underflow.
   claim if verdict == :overspends { span.to < call.audio_kbps }
+
+  // Where it misses a need, someone's picture is shorter than they asked, than their tile and than
+  // the ladder's, if they have one at all.
+  claim if verdict == :misses_need {
+    any who, person in call.people {
+      person.needs_height is some(asked)
+        and person.tile is :height(rows)
+        and span.by_formula[who] < span.by_ladder[who]
+        and (span.by_formula[who] == 0
+          or person.levels[span.by_formula[who] - 1].height
+            < min(min(asked, rows), person.levels[span.by_ladder[who] - 1].height))
+    }
+  }
 
   // Where it does better, it really uses bandwidth that's there, and that the ladder doesn't.
   claim if verdict == :does_better {

@@ -45,6 +45,18 @@ test "audio may take the highest speed" {
     == [(149, 498, :overspends), (499, 1498, :overspends), (1499, max_kbps - 1, :overspends)]
 }
 
+test "a missed need counts even if someone earlier gets less, or the old formula meets another" {
+  dear: List<Level> = [Level { height: 360, kbps: 1000 }]
+  people: List<Person> = [
+    Person { name: "A", role: :screen, tile: :height(360), levels: dear },
+    Person { name: "B", role: :speaker, tile: :height(360), needs_height: 360, levels: dear },
+    samples.needing(180, camera("C", :listener, :height(180))),
+  ]
+
+  // From 2000 to 2149 kbps the ladder shows A and B, and the old formula shows only C.
+  expect verdicts(Call { audio_kbps: 0, people }).has((2000, 2149, :misses_need))
+}
+
 test "the C function is asked about both ends of every span" {
   for span in spans(Ladder(samples.standup())) {
     expect [span.from, span.to].all(kbps => {

@@ -155,6 +155,15 @@ test "compare prints what the model finds by trying every speed" (
   expect output_for(sample, "compare call") == model.comparison(sample, 8 + 8 * 18)
 }
 
+test "compare prints what the model finds when people have needs" (
+  audio_kbps: u8,
+  sketches: [Sketch; 5],
+  needs: [Small?; 5],
+) with scenarios {
+  sample = samples.with_needs(samples.sketched(audio_kbps % 8, sketches), needs)
+  expect output_for(sample, "compare call") == model.comparison(sample, 8 + 5 * 18)
+}
+
 test "pick prints what the model chooses" (audio_kbps: u8, sketches: [Sketch; 8], kbps: u8)
     with scenarios {
   sample = samples.sketched(audio_kbps % 8, sketches)
@@ -213,6 +222,39 @@ test "speeds at and past the 32-bit limit are printed exactly" with scenarios {
 test "a range that ends just below the highest speed isn't \"and up\"" with scenarios {
   sample = Call { audio_kbps: 4294967295, people: [samples.staircase("A", :height(1), 1)] }
   expect output_for(sample, "compare call").starts_with("1 to 4294967294 kbps: ")
+}
+
+test "compare says where the old formula misses a need, and counts that as poor" with scenarios {
+  thumbnail: List<Level> = [Level { height: 180, kbps: 150 }]
+  slides: List<Level> = [Level { height: 360, kbps: 200 }, Level { height: 720, kbps: 800 }]
+  people: List<Person> = [
+    Person { name: "Ann", tile: :height(180), levels: thumbnail },
+    Person { name: "Cy", role: :screen, tile: :height(720), needs_height: 720, levels: slides },
+  ]
+
+  expected = """
+    0 to 99 kbps: the old formula sends more than is left after audio
+      Ann  old: 180p at 150  ladder: no video
+      Cy   old: 720p at 800  ladder: no video
+    300 to 399 kbps: the old formula gives someone less than the ladder does
+      Cy  old: no video  ladder: 360p at 200
+    400 to 499 kbps: the old formula gives someone less than the ladder does
+      Ann  old: 180p at 150  ladder: no video
+      Cy   old: no video     ladder: 360p at 200
+    500 to 899 kbps: the old formula does better, with bandwidth that the ladder leaves unused
+      Ann  old: 180p at 150  ladder: no video
+    900 to 1049 kbps: the old formula misses a need that the ladder meets
+      Ann  old: 180p at 150  ladder: no video
+      Cy   old: 360p at 200  ladder: 720p at 800
+    1050 to 1699 kbps: the old formula misses a need that the ladder meets
+      Cy  old: 360p at 200  ladder: 720p at 800
+    The selections differ in 6 ranges, and the old formula chooses poorly in 5.
+    """
+
+  with_tool(() => {
+    write_file("call", json.encode(Call { audio_kbps: 100, people }))
+    expect run_command("compare call") == printed(expected)
+  })
 }
 
 test "a level that's too tall still does better, if the tile could use more" with scenarios {

@@ -73,8 +73,9 @@ fn can_improve(person: Person, quality: Int) -> Bool {
 }
 
 fn verdict(call: Call, bandwidth: Int, formula: [Int], ladder: [Int]) -> Text {
-  var is_worse = false, is_better = false
+  var is_missed = false, is_worse = false, is_better = false
   for who, person in call.people {
+    if is_unmet(person, formula[who]) and not is_unmet(person, ladder[who]) { is_missed = true }
     if formula[who] < ladder[who] { is_worse = true }
     if formula[who] > ladder[who] and can_improve(person, ladder[who]) { is_better = true }
   }
@@ -83,6 +84,7 @@ fn verdict(call: Call, bandwidth: Int, formula: [Int], ladder: [Int]) -> Text {
     return "sends more than is left after audio"
   }
 
+  if is_missed { return "misses a need that the ladder meets" }
   if is_worse { return "gives someone less than the ladder does" }
   if is_better {
     return "does better, with bandwidth that the ladder leaves unused"

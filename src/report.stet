@@ -60,6 +60,7 @@ pub fn selection_text(call: Call, bandwidth: Kbps, selection: [Quality]) -> Text
 
 table verdict_text(verdict: Verdict) -> Str {
   :overspends   => "sends more than is left after audio"
+  :misses_need  => "misses a need that the ladder meets"
   :shortchanges => "gives someone less than the ladder does"
   :does_better  => "does better, with bandwidth that the ladder leaves unused"
   :wastes       => "sends more than a tile can show"
