@@ -213,6 +213,26 @@ pub fn Ladder.holds_until(self, bandwidth: Kbps) -> Kbps {
   min(next.needs_kbps - 1, max_kbps)
 }
 
+// Returns, for each person who wants video, the speed from which they get the quality that's
+// wanted. It may be above the highest speed.
+pub fn Ladder.speeds_for(self, wanted: [Quality]) -> List<Int> {
+  require wanted.size == @call.people.size
+  claim result.size == wanted.size
+  claim every rung in @rungs {
+    if rung.upgrade.quality == wanted[rung.upgrade.who] {
+      result[rung.upgrade.who] == rung.needs_kbps
+    }
+  }
+
+  var speeds = List.filled(wanted.size, 0)
+  for rung in @rungs {
+    Upgrade { who, quality } = rung.upgrade
+    if quality == wanted[who] { speeds[who] = rung.needs_kbps }
+  }
+
+  speeds
+}
+
 pub proof fn more_bandwidth_never_lowers_quality(
   ladder: Ladder,
   slow: Kbps,

@@ -1,5 +1,7 @@
 // The media team's old formula. legacy.c answers the port, by calling c/equal_share.c.
-import ./call { Call, Kbps, Person, Quality, Selection, cost_of, cost_of_first, video_cost }
+import ./call {
+  Call, Kbps, Person, Quality, Selection, cost_of, cost_of_first, max_kbps, video_cost,
+}
 
 part proofs/legacy
 
@@ -29,6 +31,11 @@ spec fn is_best_within(person: Person, share: Int, quality: Int) -> Bool {
   if person.tile is :hidden { return quality == 0 }
   0 <= quality <= person.levels.size
     and every at, level in person.levels { (at < quality) == (level.kbps <= share) }
+}
+
+// Says whether the old formula gives one of the call's people this quality or a higher one.
+pub spec fn gives(call: Call, bandwidth: Int, person: Person, quality: Int) -> Bool {
+  best_within(person, equal_share(call, bandwidth)) >= quality
 }
 
 fn shares_equally(call: Call, bandwidth: Kbps, selection: [Quality]) -> Bool {
@@ -70,6 +77,36 @@ pub fn select(call: Call, bandwidth: Kbps) -> Selection {
   // had some other formula, the ranges would be wrong.
   if not shares_equally(call, bandwidth, selection) { panic("the C function didn't share equally") }
   selection
+}
+
+// Returns, for each person who wants video, the speed from which they go on getting the quality
+// that's wanted. It may be above the highest speed.
+pub fn speeds_for(call: Call, wanted: [Quality]) -> List<Int> {
+  require call.offers(wanted)
+  claim result.size == wanted.size
+  claim every who, person in call.people {
+    if wanted[who] > 0 and person.tile is not :hidden {
+      result[who] > call.audio_kbps and every bandwidth in call.audio_kbps..=max_kbps {
+        gives(call, bandwidth, person, wanted[who]) == (bandwidth >= result[who])
+      }
+    }
+  }
+
+  visible = call.people.count(person => person.tile is not :hidden)
+  var speeds = List<Int>(), ends = Set<Kbps>()
+  for who, person in call.people {
+    speed = call.audio_kbps + visible * person.kbps_at(wanted[who])
+    speeds.push(speed)
+    if wanted[who] == 0 { continue }
+    ends.add(max_kbps)
+    if speed <= max_kbps { ends.extend([speed - 1, speed]) }
+  }
+
+  // The speeds come from the description, so the C function is checked on both sides of each, and
+  // at the highest. An answer takes time for everyone in the call, so no speed is asked about
+  // twice.
+  for bandwidth in ends { _ = select(call, bandwidth) }
+  speeds
 }
 
 pub proof fn there_is_one_selection(call: Call, bandwidth: Int, one: Selection, other: Selection) {

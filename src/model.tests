@@ -10,7 +10,7 @@ fn need(person: Person) -> Int? {
   1 + try person.levels.find_where(level => level.height >= least)
 }
 
-fn is_unmet(person: Person, quality: Int) -> Bool {
+pub fn is_unmet(person: Person, quality: Int) -> Bool {
   need(person) is some(needed) and quality < needed
 }
 
