@@ -30,6 +30,15 @@ when audio alone exceeds the bandwidth, and finds the exact speeds at which the 
     528 to 577 kbps: the old formula gives someone less than the ladder does
       Cy  old: no video  ladder: 540p at 400
 
+    $ tmp/main needs examples/lecture.json
+    person  needs        ladder from  old from
+    Sign    360p at 500         1578      2628
+    Slides  720p at 800         1228      4128
+
+`needs` gives the lowest speed from which each way of choosing meets a person's need and goes on
+meeting it, or `never` if the need is unmet at 4,294,967,295 kbps. `pick` shows an unmet need in a
+third column, as in `needs 360p at 500`.
+
 The whole comparison is in examples/standup.txt. Each range includes both ends, and has the first of
 these verdicts that applies: the old formula sends more than is left after audio, misses a need that
 the ladder meets, gives someone less than the ladder does, does better, or sends more than a tile can

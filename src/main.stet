@@ -7,6 +7,7 @@ import json
 import system
 import ./call { Call, Kbps }
 import ./ladder { Ladder }
+import ./needs
 import ./report
 
 // Divides a viewer's bandwidth among the video streams of a call, which is described in JSON.
@@ -16,6 +17,7 @@ type Command =
   | pick(call: cli.File, kbps: Kbps)  // show what the viewer gets at one speed
   | ladder(call: cli.File)            // list the upgrades, and the speed that each needs
   | compare(call: cli.File)           // list the speeds at which the old formula differs
+  | needs(call: cli.File)             // list the speed from which each person's need is met
 
 Options is cli.Cli { command as "COMMAND" }
 
@@ -41,7 +43,17 @@ fn run(command: Command) {
       and any read_call(_) returned call { shown == call }
   }
 
-  // `pick` and `ladder` print one text, which is about the call that was read, and nothing else.
+  // `needs` shows all of the needs in the call that was read, with their exact speeds.
+  claim before report.needs_text(shown, found) {
+    needs.lists_every_need(shown, found)
+      and (any needs.find(ladder) returned _ {
+        ladder.call == shown and every need in found { needs.has_exact_speeds(ladder, need) }
+      })
+      and any read_call(_) returned call { shown == call }
+  }
+
+  // `pick`, `ladder` and `needs` print one text, which is about the call that was read, and nothing
+  // else.
   claim if succeeds and command is :pick(_, _) {
     any report.selection_text(_, _, _) returned text { io.printed() == text.bytes }
   }
@@ -52,6 +64,10 @@ fn run(command: Command) {
     }
   }
 
+  claim if succeeds and command is :needs(_) {
+    any report.needs_text(_, _) returned text { io.printed() == text.bytes }
+  }
+
   match command {
     :pick(file, kbps) => {
       ladder = Ladder(read_call(file))
@@ -59,6 +75,10 @@ fn run(command: Command) {
     }
     :ladder(file) => print(report.rungs_text(Ladder(read_call(file))))
     :compare(file) => report.print_comparison(read_call(file))
+    :needs(file) => {
+      ladder = Ladder(read_call(file))
+      print(report.needs_text(ladder.call, needs.find(ladder)))
+    }
   }
 }
 

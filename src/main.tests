@@ -2,7 +2,7 @@
 import server/scenarios { CommandResult, run_command, start_command, write_file }
 import ./call { Level, Person }
 import ./model
-import ./samples { Sketch, Small }
+import ./samples { Sketch, Small, camera, needing }
 
 const standup: [u8] = embed "../examples/standup.json"
 const lecture: [u8] = embed "../examples/lecture.json"
@@ -131,6 +131,84 @@ test "compare says so if nothing differs" with scenarios {
   })
 }
 
+test "needs lists the speed from which each need is met" with scenarios {
+  expected = """
+    person  needs        ladder from  old from
+    Sign    360p at 500         1578      2628
+    Slides  720p at 800         1228      4128
+    """
+
+  with_tool(() => {
+    expect run_command("needs lecture.json") == printed(expected)
+  })
+}
+
+fn check_needs(sample: Call, expected: Str) {
+  with_tool(() => {
+    write_file("call", json.encode(sample))
+    expect run_command("needs call") == printed(expected)
+  })
+}
+
+test "needs shows the needed level, and leaves out those who can't be seen" with scenarios {
+  levels: List<Level> = [
+    Level { height: 180, kbps: 100 },
+    Level { height: 360, kbps: 300 },
+    Level { height: 360, kbps: 450 },
+  ]
+
+  people: List<Person> = [
+    needing(720, camera("Small", :listener, :height(200))),
+    needing(360, camera("Gone", :screen, :hidden)),
+    needing(360, Person { name: "Dark", role: :speaker, tile: :height(360), levels: [] }),
+    needing(1080, Person { name: "Short", tile: :height(1080), levels }),
+    needing(1, camera("Low", :listener, :height(720))),
+  ]
+
+  expected = """
+    person  needs        ladder from  old from
+    Small   360p at 500         1000      2050
+    Short   360p at 300          650      1250
+    Low     180p at 150          300       650
+    """
+
+  check_needs(Call { audio_kbps: 50, people }, expected)
+}
+
+test "needs says never if the highest speed isn't enough" with scenarios {
+  low = Level { height: 360, kbps: 100 }
+  dearer: List<Level> = [low, Level { height: 720, kbps: 3000000000 }]
+  dear: List<Level> = [low, Level { height: 720, kbps: 2000000000 }]
+  people: List<Person> = [
+    needing(720, Person { name: "A", role: :screen, tile: :height(720), levels: dearer }),
+    needing(720, Person { name: "B", tile: :height(720), levels: dear }),
+  ]
+
+  expected = """
+    person  needs               ladder from    old from
+    A       720p at 3000000000   3000000110       never
+    B       720p at 2000000000        never  4000000010
+    """
+
+  check_needs(Call { audio_kbps: 10, people }, expected)
+}
+
+test "needs says so if nobody has one" with scenarios {
+  people: List<Person> = [
+    camera("Ann", :listener, :height(180)),
+    needing(360, camera("Gone", :listener, :hidden)),
+  ]
+
+  check_needs(Call { audio_kbps: 64, people }, "Nobody has a need.")
+  check_needs(Call { audio_kbps: 64, people: [] }, "Nobody has a need.")
+}
+
+test "needs makes a name safe to print" with scenarios {
+  odd = needing(1, camera("A\u{1b}\n", :listener, :height(180)))
+  expect output_for(Call { audio_kbps: 0, people: [odd] }, "needs call").lines()[1..]
+    == ["A\u{fffd}\u{fffd} 180p at 150 150 150"]
+}
+
 // Runs a command that has to succeed, and returns what it prints with one space between columns.
 fn output_for(sample: Call, command: Str) -> Text {
   var output = ""
@@ -158,9 +236,9 @@ test "compare prints what the model finds by trying every speed" (
 test "compare prints what the model finds when people have needs" (
   audio_kbps: u8,
   sketches: [Sketch; 5],
-  needs: [Small?; 5],
+  heights: [Small?; 5],
 ) with scenarios {
-  sample = samples.with_needs(samples.sketched(audio_kbps % 8, sketches), needs)
+  sample = samples.with_needs(samples.sketched(audio_kbps % 8, sketches), heights)
   expect output_for(sample, "compare call") == model.comparison(sample, 8 + 5 * 18)
 }
 
@@ -173,10 +251,10 @@ test "pick prints what the model chooses" (audio_kbps: u8, sketches: [Sketch; 8]
 test "pick prints what the model chooses when people have needs" (
   audio_kbps: u8,
   sketches: [Sketch; 8],
-  needs: [Small?; 8],
+  heights: [Small?; 8],
   kbps: u8,
 ) with scenarios {
-  sample = samples.with_needs(samples.sketched(audio_kbps % 8, sketches), needs)
+  sample = samples.with_needs(samples.sketched(audio_kbps % 8, sketches), heights)
   expect output_for(sample, "pick call {kbps % 64}") == model.picked(sample, kbps % 64)
 }
 
@@ -186,6 +264,28 @@ test "ladder prints each speed at which the model's choice changes" (
 ) with scenarios {
   sample = samples.sketched(audio_kbps % 8, sketches)
   expect output_for(sample, "ladder call") == model.upgrades(sample, 8 + 8 * 18)
+}
+
+test "needs prints what the model finds by trying every speed" (
+  audio_kbps: u8,
+  sketches: [Sketch; 5],
+  heights: [Small?; 5],
+) with scenarios {
+  sample = samples.with_needs(samples.sketched(audio_kbps % 8, sketches), heights)
+  expect output_for(sample, "needs call") == model.needs_met(sample, 8 + 5 * 18)
+}
+
+test "every command matches the model when a need is among many levels" with scenarios {
+  people: List<Person> = [
+    samples.staircase("A", :height(7), 5),
+    needing(each(5, 9, 13), samples.staircase("B", :height(11), 12)),
+  ]
+
+  sample = Call { audio_kbps: 3, people }
+  expect output_for(sample, "compare call") == model.comparison(sample, 3 + 2 * 24)
+  expect output_for(sample, "ladder call") == model.upgrades(sample, 3 + 2 * 24)
+  expect output_for(sample, "pick call 16") == model.picked(sample, 16)
+  expect output_for(sample, "needs call") == model.needs_met(sample, 3 + 2 * 24)
 }
 
 test "every command matches the model when people send many levels" with scenarios {
@@ -261,7 +361,7 @@ test "a level that's too tall still does better, if the tile could use more" wit
   slides: List<Level> = [Level { height: 540, kbps: 400 }, Level { height: 1080, kbps: 5000 }]
   people: List<Person> = [
     Person { name: "Cy", role: :screen, tile: :height(1080), levels: slides },
-    samples.camera("Bo", :speaker, :height(360)),
+    camera("Bo", :speaker, :height(360)),
   ]
 
   expected = """
@@ -283,6 +383,12 @@ test "a command's help is printed" with scenarios {
   with_tool(() => { expect run_command("pick --help") == printed(expected) })
 }
 
+test "the help lists needs" with scenarios {
+  with_tool(() => {
+    expect run_command("--help").stdout.contains("\n  needs CALL ")
+  })
+}
+
 test "a speed that's out of range is refused" with scenarios {
   kbps = each("-1", "4294967296", "fast")
   with_tool(() => {
@@ -294,6 +400,7 @@ test "a speed that's out of range is refused" with scenarios {
 test "a call that can't be read is refused, with the reason" with scenarios {
   with_tool(() => {
     expect run_command("ladder x") == refused(`"x": no such file or folder`)
+    expect run_command("needs x") == refused(`"x": no such file or folder`)
     write_file("typo", `{"audio_kbps": 0, "people": [], "peple": []}`)
     expect run_command("ladder typo")
       == refused("typo: line 1: peple isn't allowed here. Did you mean people?")
@@ -319,7 +426,7 @@ test "a repeated field is refused" with scenarios {
 }
 
 test "two people may have one name, and every command makes it safe to print" with scenarios {
-  twin = samples.camera("A\u{1b}\n", :listener, :height(180))
+  twin = camera("A\u{1b}\n", :listener, :height(180))
   command = each("ladder call", "pick call 0", "compare call")
   output = output_for(Call { audio_kbps: 0, people: [twin, twin] }, command)
 

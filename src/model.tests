@@ -179,3 +179,23 @@ pub fn upgrades(call: Call, top: Int) -> Text {
 
   text
 }
+
+// The speed above the last at which a need is unmet. It may not be unmet at `top` or above.
+fn met_from(top: Int, is_unmet_at: fn(Int) -> Bool) -> Int {
+  var kbps = top
+  while not is_unmet_at(kbps - 1) { kbps -= 1 }
+  kbps
+}
+
+// What `needs` prints, with one space between columns. Neither selection may change above `top`.
+pub fn needs_met(call: Call, top: Int) -> Text {
+  var text = ""
+  for who, person in call.people {
+    needed = need(person) else continue
+    ladder = met_from(top, kbps => by_ladder(call, kbps)[who] < needed)
+    formula = met_from(top, kbps => by_formula(call, kbps)[who] < needed)
+    text.add("{person.name} {video(person, needed)} {ladder} {formula}\n")
+  }
+
+  if text == "" { "Nobody has a need.\n" } else { "person needs ladder from old from\n" + text }
+}

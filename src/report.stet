@@ -1,9 +1,10 @@
 // The text that each command prints.
 import io
 import unicode
-import ./call { Call, Kbps, Person, Quality, max_kbps }
+import ./call { Bitrate, Call, Kbps, Person, Quality, max_kbps }
 import ./compare { Difference, Span, Verdict, is_exact }
 import ./ladder { Ladder, Rung }
+import ./needs { Need }
 
 fn level_text(person: Person, quality: Quality) -> Text {
   if quality == 0 { return "no video" }
@@ -56,6 +57,38 @@ pub fn selection_text(call: Call, bandwidth: Kbps, selection: [Quality]) -> Text
   used = call.video_kbps(selection)
   left = call.left_after_audio(bandwidth)
   unicode.format_table(rows, []) + "Video takes {used} of the {left} kbps left after audio.\n"
+}
+
+fn from_text(from: Bitrate?) -> Text {
+  if from is some(kbps) { "{kbps}" } else { "never" }
+}
+
+fn need_row(call: Call, need: Need) -> List<Text> {
+  person = call.people[need.who]
+  [
+    person.name,
+    level_text(person, person.needed_quality()),
+    from_text(need.ladder_from),
+    from_text(need.formula_from),
+  ]
+}
+
+pub fn needs_text(call: Call, found: [Need]) -> Text {
+  // Below the heading, there's a row for each need, in order, and no other row.
+  claim if found.is_empty() {
+    result == "Nobody has a need.\n"
+  } else {
+    any unicode.format_table(rows, _) returned table_text {
+      result == table_text
+        and rows.size == 1 + found.size
+        and every at, need in found { rows[1 + at] == need_row(call, need) }
+    }
+  }
+
+  if found.is_empty() { return "Nobody has a need.\n" }
+  var rows: List<List<Text>> = [["person", "needs", "ladder from", "old from"]]
+  for need in found { rows.push(need_row(call, need)) }
+  unicode.format_table(rows, [:left, :left, :right, :right])
 }
 
 table verdict_text(verdict: Verdict) -> Str {
