@@ -213,21 +213,41 @@ pub fn Ladder.holds_until(self, bandwidth: Kbps) -> Kbps {
   min(next.needs_kbps - 1, max_kbps)
 }
 
+// Says whether the person gets this quality, or a higher one, at just the speeds from `from` up.
+pub spec fn arrives_at(ladder: Ladder, who: Int, quality: Int, from: Int) -> Bool {
+  0 <= who < ladder.call.people.size and from >= 1 and every bandwidth in 0..=max_kbps {
+    (ladder.select(bandwidth)[who] >= quality) == (bandwidth >= from)
+  }
+}
+
 // Returns, for each person who wants video, the speed from which they get the quality that's
 // wanted. It may be above the highest speed.
 pub fn Ladder.speeds_for(self, wanted: [Quality]) -> List<Int> {
   require wanted.size == @call.people.size
   claim result.size == wanted.size
-  claim every rung in @rungs {
-    if rung.upgrade.quality == wanted[rung.upgrade.who] {
-      result[rung.upgrade.who] == rung.needs_kbps
-    }
+  claim every who, person in @call.people {
+    if 1 <= wanted[who] <= best_useful(person) { arrives_at(self, who, wanted[who], result[who]) }
   }
 
   var speeds = List.filled(wanted.size, 0)
-  for rung in @rungs {
+  for at, rung in @rungs {
+    invariant every earlier in @rungs[..at] {
+      if earlier.upgrade.quality == wanted[earlier.upgrade.who] {
+        arrives_at(self, earlier.upgrade.who, earlier.upgrade.quality, speeds[earlier.upgrade.who])
+      }
+    }
+
+    proof a_rung_arrives_at_its_speed(self, at)
     Upgrade { who, quality } = rung.upgrade
     if quality == wanted[who] { speeds[who] = rung.needs_kbps }
+  }
+
+  prove every who, person in @call.people {
+    if 1 <= wanted[who] <= best_useful(person) { arrives_at(self, who, wanted[who], speeds[who]) }
+  } by {
+    if 1 <= wanted[who] <= best_useful(person) {
+      prove is_useful(@call, Upgrade { who, quality: wanted[who] })
+    }
   }
 
   speeds

@@ -1,6 +1,6 @@
 // Finds the speed from which the ladder, and the old formula, meet each person's need.
 import ./call { Bitrate, Call, Selection, max_kbps }
-import ./ladder { Ladder }
+import ./ladder { Ladder, arrives_at, best_useful }
 import ./legacy { gives }
 
 // Each speed is the lowest from which that way of choosing goes on meeting the need of the person
@@ -41,11 +41,16 @@ pub fn find(ladder: Ladder) -> List<Need> {
   var found = List<Need>()
   for who, quality in needed {
     if quality == 0 { continue }
-    found.push(Need {
+    need = Need {
       who,
       ladder_from: Bitrate.of(by_ladder[who]),
       formula_from: Bitrate.of(by_formula[who]),
-    })
+    }
+
+    prove quality <= best_useful(ladder.call.people[who])
+    prove arrives_at(ladder, who, quality, by_ladder[who])
+    prove has_exact_speeds(ladder, need)
+    found.push(need)
   }
 
   found

@@ -38,3 +38,12 @@ proof fn earlier_upgrades_are_made(ladder: Ladder, bandwidth: Kbps, early: Upgra
     chosen[early.who] >= early.quality
   }
 }
+
+proof fn a_rung_arrives_at_its_speed(ladder: Ladder, at: Int) {
+  require 0 <= at < ladder.rungs.size
+
+  spec rung = ladder.rungs[at]
+  claim arrives_at(ladder, rung.upgrade.who, rung.upgrade.quality, rung.needs_kbps)
+
+  prove ladder.rungs[0].needs_kbps >= 1
+}
