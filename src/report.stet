@@ -53,7 +53,14 @@ pub fn selection_text(call: Call, bandwidth: Kbps, selection: [Quality]) -> Text
   }
 
   var rows = List<List<Text>>()
-  for who, person in call.people { rows.push(choice_row(person, selection[who])) }
+  for who, person in call.people {
+    // Without this, the proof takes a long search.
+    invariant rows.size == who
+      and every i in 0..who { rows[i] == choice_row(call.people[i], selection[i]) }
+
+    rows.push(choice_row(person, selection[who]))
+  }
+
   used = call.video_kbps(selection)
   left = call.left_after_audio(bandwidth)
   unicode.format_table(rows, []) + "Video takes {used} of the {left} kbps left after audio.\n"
