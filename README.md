@@ -2,7 +2,8 @@
 
 Divides a viewer's bandwidth among the video streams of a call, by an ordered ladder of upgrades. It
 also calls the old C formula (c/equal_share.c), which gives everyone an equal share and underflows
-when audio alone exceeds the bandwidth, and finds the exact speeds at which the two differ.
+when audio alone exceeds the bandwidth, and finds the exact speeds at which the two differ. A call
+can say what height someone's video needs, and the ladder then meets those needs early.
 
 ## Running it
 `stet build` writes tmp/main, which needs the folder main.foreign beside it. Building needs a C compiler.
@@ -50,11 +51,14 @@ early, as `head` may, the exit code is 141.
 The output of `compare` grows with the square of the number of visible people. If all their rates
 differ, 49 people take under 0.1 s, 1,000 take 7 s, and 3,000 take 36 s and 400 MB. Its time grows
 with the visible people's levels times the size of the whole call, so hidden people count too:
-49 visible people among 10,000 take 4 s, and among 100,000 take 50 s and 400 MB.
+49 visible people among 10,000 take 4 s, and among 100,000 take 50 s and 400 MB. `needs` asks
+the C function about only some of the same speeds. Its time grows with the number of different needed
+rates times the size of the call: if everyone needs a different one, 1,000 people take 0.2 s and 10,000
+take 16 s.
 
 ## The call file
-It describes the call as one viewer sees it, as examples/standup.json does. Speeds are whole kbps, up
-to 4,294,967,295, since the C function counts in 32 bits. A height or a level's kbps is at least 1.
+It describes the call as one viewer sees it, as the two calls in examples/ do. Speeds are whole kbps,
+up to 4,294,967,295, since the C function counts in 32 bits. A height or a level's kbps is at least 1.
 
 | Field | Meaning |
 |-|-|
@@ -90,9 +94,12 @@ For every call and every speed, of the ladder's selection, which is the one that
 - A hidden person gets no video. Nobody gets a level that they don't send, or one that's taller than
   the first to fill their tile.
 - Everyone gets the best level for their tile, unless there's a next upgrade that doesn't fit.
-- All four rules of the order hold.
+- All four rules of the order hold, and each person's needed level is the one that's described above.
+- While any need is unmet, a listener without a need gets no video, a screen or speaker without one
+  gets at most their lowest level, and nobody with one gets more than their needed level.
 
-`pick` prints a row for each person, with their own video, and `ladder` a row for each upgrade, in order.
+`pick` prints a row for each person, with their own video, and with their needed level if, and only
+if, their need is unmet. `ladder` prints a row for each upgrade, in order.
 
 For every call, of a `compare` that runs to its end. Here "the old formula" is its description in
 src/legacy.stet, and not the C code:
@@ -104,26 +111,34 @@ src/legacy.stet, and not the C code:
 - A range's selections and verdict are right at every one of its speeds.
 - The old formula is said to send too much only in the underflow. Where it "does better", its video
   fits, nobody gets less, and it uses more bandwidth than the ladder. Where it "sends more than a
-  tile can show", the ladder already fills the tile of everyone who differs.
+  tile can show", the ladder already fills the tile of everyone who differs. Where it "misses a
+  need", someone has no picture, or one that's shorter than they asked, than their tile and than the
+  ladder's.
+
+For every call, and of that same description, `needs` prints a row for each person with a need, in the
+file's order, and for nobody else. Both of a row's speeds are exact: the need is met there and at every
+higher speed, and isn't met at one kbps less. There's no speed just if it's unmet at the highest.
 
 Unless a closed pipe or a panic stops it, the tool exits with 3 exactly when writing its output fails.
 
 The proofs start from the call as it was read. They settle which ranges, rows and verdicts are
 printed. Turning a speed, a level, a verdict, a row or a summary into text is only tested, including
-that a row of `compare` or `ladder` names the right person, and that nothing else is in that text.
+that a row of `compare`, `ladder` or `needs` names the right person, that each speed is in the right
+column, and that nothing else is in that text.
 
 ## What's checked at run time
 Nothing is proved of the C code, which runs in a sandbox. Every answer that it gives is checked
 against the description, and the tool panics, with exit code 101, if one doesn't match. `compare` asks
-it about both ends of every range, and of every gap between ranges. So if you change the C formula,
-change the description too, and `stet prove` will say whether the search still finds every range.
+it about both ends of every range, and of every gap between ranges. `needs` asks it about each speed
+under "old from", the one below it, and 4,294,967,295 kbps. So if you change the C formula, change the
+description too, and `stet prove` will say whether the ranges and speeds are still right.
 
 ## What's only tested
-- That the C code follows the description at the speeds that `compare` doesn't ask about. Tests sweep
+- That the C code follows the description at the speeds that it isn't asked about. Tests sweep
   every speed at which a small call can change, and try speeds near the 32-bit limit.
 - The printed text, including its speeds, levels and totals, and that no range is split needlessly.
-  All three commands are compared with a slow model, src/model.tests, on generated calls of up to
+  All four commands are compared with a slow model, src/model.tests, on generated calls of up to
   eight people, and on calls with up to twelve levels. test/large.sh checks every range and row for
-  200 visible people.
-- That `compare` runs to its end, and asks the C function about both ends of every range and gap.
+  200 visible people, and test/many_needs.sh every row of `needs` for 100,000.
+- That `compare` and `needs` run to their end, and ask the C function about the speeds named above.
 - Reading the file and the arguments, and the other exit codes.
