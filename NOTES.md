@@ -1,7 +1,12 @@
 # Notes
 
 ## Open questions
-None.
+- Should `compare --brief` join two ranges with the same verdict across speeds at which the selections
+  agree? Its ticket joins all that "follow one another", but that would break rule 6, so for now they
+  stay apart. Take no audio and two 360p tiles, each sent 180p at 150 and 360p at 500. The old formula
+  gives someone less from 150 to 299 kbps and from 650 to 999. One range of "150 to 999" would blame
+  it for 300 to 649, where it chooses just as the ladder does. None of the ticket's examples has such
+  a gap. Joining them would need an exception to rule 6.
 
 ## Rules that must always hold
 1. My video never takes more than the bandwidth that's left after audio. If audio takes it all, I
@@ -12,11 +17,13 @@ None.
 5. Within each stage of the ladder, shared screens come before the speaker, and the speaker before
    the rest. Nobody gets a level that's taller than the first to fill their tile, whatever they need.
 6. The comparison is exact: a speed is in a printed range if, and only if, the two selections differ
-   at that speed.
+   at that speed. That goes for the brief form too.
 7. While any need is unmet, a listener without a need gets no video, a screen or speaker without one
    gets at most their lowest level, and nobody with one gets more than their needed level.
 8. The speeds that `needs` prints are exact: the need is met there and at every higher speed, and
    isn't met at one kbps less.
+9. Each range of the full comparison lies within exactly one range of the brief form, which has the
+   same verdict.
 
 ## Other rules
 - The ladder may leave bandwidth unused, even behind a costly screen. If a screen's lowest level is
@@ -37,7 +44,8 @@ None.
   characters in them print as U+FFFD.
 - A call file with an unknown or repeated field is refused. So is a `needs_height` of `null`, or a
   bad one on someone who's hidden or sends no levels.
-- `compare` starts a new range wherever either selection changes, even if the verdict doesn't. "And up"
-  means up to 4,294,967,295 kbps. It exits with 0 whether or not the selections differ.
+- Without `--brief`, `compare` starts a new range wherever either selection changes, even if the verdict
+  doesn't. With it, ranges that touch and have the same verdict are one, whoever is affected in each.
+- "And up" means up to 4,294,967,295 kbps. `compare` exits with 0 whether or not the selections differ.
 - `needs` exits with 0 whether or not the needs can be met.
 - `ladder` lists an upgrade even if it needs more than 4,294,967,295 kbps, so that no speed reaches it.
