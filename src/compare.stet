@@ -275,3 +275,23 @@ pub proof fn verdicts_are_fair(ladder: Ladder, span: Span) {
     more_video_costs_more(call, span.by_ladder, span.by_formula)
   }
 }
+
+// Speeds that all have one verdict, which `compare --brief` prints as a line. Both ends are
+// included.
+pub data BriefRange { from: Kbps, to: Kbps, verdict: Verdict }
+
+// Joins the differences that touch and have the same verdict. Those with a gap between them stay
+// apart, since the selections agree there, and a range that covered it would say that they don't.
+pub fn brief_ranges(differences: [Difference]) -> List<BriefRange> {
+  var ranges = List<BriefRange>()
+  for difference in differences {
+    Difference { span, verdict } = difference
+    if ranges.last() is some(last) and last.to + 1 == span.from and last.verdict == verdict {
+      ranges[ranges.size - 1].to = span.to
+    } else {
+      ranges.push(BriefRange { from: span.from, to: span.to, verdict })
+    }
+  }
+
+  ranges
+}
