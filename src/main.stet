@@ -16,8 +16,13 @@ data Options { command: Command }
 type Command =
   | pick(call: cli.File, kbps: Kbps)  // show what the viewer gets at one speed
   | ladder(call: cli.File)            // list the upgrades, and the speed that each needs
-  | compare(call: cli.File)           // list the speeds at which the old formula differs
-  | needs(call: cli.File)             // list the speed from which each person's need is met
+  // list the speeds at which the old formula differs, in full or with --brief
+  | compare(call: cli.File, CompareOptions)
+  | needs(call: cli.File)  // list the speed from which each person's need is met
+
+data CompareOptions {
+  brief: Bool,  // leave out the people, and join ranges that touch and have the same verdict
+}
 
 Options is cli.Cli { command as "COMMAND" }
 
@@ -31,7 +36,7 @@ fn read_call(file: cli.File) -> Call {
 fn print(text: Str) { io.with_stdout(add => add(text)) }
 
 fn run(command: Command) {
-  claim if succeeds and command is :compare(_) {
+  claim if succeeds and command is :compare(_, options) and not options.brief {
     any read_call(_) returned call { report.has_printed_comparison(call) }
   }
 
@@ -74,7 +79,8 @@ fn run(command: Command) {
       print(report.selection_text(ladder.call, kbps, ladder.select(kbps)))
     }
     :ladder(file) => print(report.rungs_text(Ladder(read_call(file))))
-    :compare(file) => report.print_comparison(read_call(file))
+    :compare(file, options) if options.brief => report.print_brief_comparison(read_call(file))
+    :compare(file, _) => report.print_comparison(read_call(file))
     :needs(file) => {
       ladder = Ladder(read_call(file))
       print(report.needs_text(ladder.call, needs.find(ladder)))

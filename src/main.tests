@@ -131,6 +131,126 @@ test "compare says so if nothing differs" with scenarios {
   })
 }
 
+test "compare --brief prints a line for each run of one verdict" with scenarios {
+  expected = """
+    0 to 127 kbps: the old formula sends more than is left after audio
+    528 to 1327 kbps: the old formula gives someone less than the ladder does
+    1628 to 2427 kbps: the old formula does better, with bandwidth that the ladder leaves unused
+    2428 to 6127 kbps: the old formula gives someone less than the ladder does
+    6128 kbps and up: the old formula sends more than a tile can show
+    The selections differ in 5 ranges, and the old formula chooses poorly in 4.
+    """
+
+  with_tool(() => {
+    expect run_command("compare standup.json --brief") == printed(expected)
+  })
+}
+
+test "--brief may come before the file" with scenarios {
+  expected = """
+    0 to 127 kbps: the old formula sends more than is left after audio
+    328 to 1127 kbps: the old formula gives someone less than the ladder does
+    1128 to 1227 kbps: the old formula does better, with bandwidth that the ladder leaves unused
+    1228 to 4127 kbps: the old formula misses a need that the ladder meets
+    4128 to 10127 kbps: the old formula gives someone less than the ladder does
+    10128 kbps and up: the old formula sends more than a tile can show
+    The selections differ in 6 ranges, and the old formula chooses poorly in 5.
+    """
+
+  with_tool(() => {
+    expect run_command("compare --brief lecture.json") == printed(expected)
+  })
+}
+
+fn check_brief(sample: Call, expected: Str) {
+  with_tool(() => {
+    write_file("call", json.encode(sample))
+    expect run_command("compare call --brief") == printed(expected)
+  })
+}
+
+test "compare --brief shortens slides, a speaker and 24 thumbnails to six lines" with scenarios {
+  slides: List<Level> = [
+    Level { height: 360, kbps: 200 },
+    Level { height: 720, kbps: 800 },
+    Level { height: 1080, kbps: 2000 },
+  ]
+
+  presenters: List<Person> = [
+    needing(720, Person { name: "Slides", role: :screen, tile: :height(1080), levels: slides }),
+    camera("Bo", :speaker, :height(360)),
+  ]
+
+  expected = """
+    0 to 127 kbps: the old formula sends more than is left after audio
+    328 to 1077 kbps: the old formula gives someone less than the ladder does
+    1078 to 20927 kbps: the old formula misses a need that the ladder meets
+    20928 to 52127 kbps: the old formula gives someone less than the ladder does
+    52128 kbps and up: the old formula sends more than a tile can show
+    The selections differ in 5 ranges, and the old formula chooses poorly in 5.
+    """
+
+  thumbnails = List.filled_by(24, who => camera("P{who}", :listener, :height(180)))
+  sample = Call { audio_kbps: 128, people: presenters + thumbnails }
+  expect output_for(sample, "compare call").lines().size == 422
+  check_brief(sample, expected)
+}
+
+test "each form counts the ranges that it prints" with scenarios {
+  full = """
+    500 to 1499 kbps: the old formula sends more than a tile can show
+      Ann  old: 360p at 500  ladder: 180p at 150
+    1500 kbps and up: the old formula sends more than a tile can show
+      Ann  old: 720p at 1500  ladder: 180p at 150
+    The selections differ in 2 ranges, and the old formula chooses poorly in 2.
+    """
+
+  brief = """
+    500 kbps and up: the old formula sends more than a tile can show
+    The selections differ in 1 range, and the old formula chooses poorly in 1.
+    """
+
+  sample = Call { audio_kbps: 0, people: [camera("Ann", :listener, :height(180))] }
+  with_tool(() => {
+    write_file("call", json.encode(sample))
+    expect run_command("compare call") == printed(full)
+    expect run_command("compare call --brief") == printed(brief)
+  })
+}
+
+test "compare --brief names a range of one speed by that speed" with scenarios {
+  expected = """
+    0 kbps: the old formula sends more than is left after audio
+    The selections differ in 1 range, and the old formula chooses poorly in 1.
+    """
+
+  check_brief(Call { audio_kbps: 1, people: [camera("Ann", :listener, :height(720))] }, expected)
+}
+
+test "compare --brief says so if nothing differs" with scenarios {
+  sample = Call { audio_kbps: 64, people: [camera("Di", :listener, :hidden)] }
+  check_brief(sample, "The selections are the same at every speed.")
+}
+
+test "compare --brief doesn't cover speeds at which the selections agree" with scenarios {
+  levels: List<Level> = [Level { height: 180, kbps: 150 }, Level { height: 360, kbps: 500 }]
+  twin = Person { name: "A", tile: :height(360), levels }
+  expected = """
+    150 to 299 kbps: the old formula gives someone less than the ladder does
+    650 to 999 kbps: the old formula gives someone less than the ladder does
+    The selections differ in 2 ranges, and the old formula chooses poorly in 2.
+    """
+
+  check_brief(Call { audio_kbps: 0, people: [twin, twin] }, expected)
+}
+
+test "the other commands refuse --brief" with scenarios {
+  command = each("needs lecture.json", "ladder lecture.json", "pick lecture.json 500")
+  with_tool(() => {
+    expect run_command("{command} --brief") == refused("unknown option --brief (see --help)")
+  })
+}
+
 test "needs lists the speed from which each need is met" with scenarios {
   expected = """
     person  needs        ladder from  old from
@@ -389,6 +509,13 @@ test "the help lists needs" with scenarios {
   })
 }
 
+test "the help mentions --brief" with scenarios {
+  with_tool(() => {
+    expect run_command("--help").stdout.contains("--brief")
+    expect run_command("compare --help").stdout.contains("\n  --brief ")
+  })
+}
+
 test "a speed that's out of range is refused" with scenarios {
   kbps = each("-1", "4294967296", "fast")
   with_tool(() => {
@@ -401,6 +528,7 @@ test "a call that can't be read is refused, with the reason" with scenarios {
   with_tool(() => {
     expect run_command("ladder x") == refused(`"x": no such file or folder`)
     expect run_command("needs x") == refused(`"x": no such file or folder`)
+    expect run_command("compare x --brief") == refused(`"x": no such file or folder`)
     write_file("typo", `{"audio_kbps": 0, "people": [], "peple": []}`)
     expect run_command("ladder typo")
       == refused("typo: line 1: peple isn't allowed here. Did you mean people?")

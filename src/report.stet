@@ -2,7 +2,7 @@
 import io
 import unicode
 import ./call { Bitrate, Call, Kbps, Person, Quality, max_kbps }
-import ./compare { Difference, Span, Verdict, is_exact }
+import ./compare { BriefRange, Difference, Span, Verdict, is_exact }
 import ./ladder { Ladder, Rung }
 import ./needs { Need }
 
@@ -106,9 +106,13 @@ table verdict_text(verdict: Verdict) -> Str {
   :wastes       => "sends more than a tile can show"
 }
 
-fn speeds_text(span: Span) -> Text {
-  if span.from == span.to { return "{span.from} kbps" }
-  if span.to == max_kbps { "{span.from} kbps and up" } else { "{span.from} to {span.to} kbps" }
+fn speeds_text(from: Kbps, to: Kbps) -> Text {
+  if from == to { return "{from} kbps" }
+  if to == max_kbps { "{from} kbps and up" } else { "{from} to {to} kbps" }
+}
+
+fn range_line(from: Kbps, to: Kbps, verdict: Verdict) -> Text {
+  "{speeds_text(from, to)}: the old formula {verdict_text(verdict)}\n"
 }
 
 fn difference_row(call: Call, span: Span, who: Int) -> List<Text> {
@@ -150,26 +154,27 @@ fn difference_table(call: Call, span: Span) -> Text {
 
 fn difference_text(call: Call, difference: Difference) -> Text {
   // The claims on the output are written with this function, so it needs one of its own.
-  claim result.starts_with(speeds_text(difference.span))
+  claim result.starts_with(speeds_text(difference.span.from, difference.span.to))
   claim result.ends_with(
     "{verdict_text(difference.verdict)}\n{difference_table(call, difference.span)}"
   )
 
   Difference { span, verdict } = difference
-  "{speeds_text(span)}: the old formula {verdict_text(verdict)}\n{difference_table(call, span)}"
+  range_line(span.from, span.to, verdict) + difference_table(call, span)
 }
 
-fn summary_text(differences: [Difference]) -> Text {
-  if differences.is_empty() { return "The selections are the same at every speed.\n" }
-  ranges = differences.size.with_noun("range", "ranges")
-  poor = differences.count(difference => difference.verdict != :does_better)
+// Takes the verdict of each range that was printed.
+fn summary_text(verdicts: [Verdict]) -> Text {
+  if verdicts.is_empty() { return "The selections are the same at every speed.\n" }
+  ranges = verdicts.size.with_noun("range", "ranges")
+  poor = verdicts.count(verdict => verdict != :does_better)
   "The selections differ in {ranges}, and the old formula chooses poorly in {poor}.\n"
 }
 
 // Each range once and in order, and then the summary.
 spec fn comparison_text(call: Call, differences: [Difference]) -> [u8] {
   differences.flat_map(difference => difference_text(call, difference).bytes)
-    + summary_text(differences).bytes
+    + summary_text(differences.map(difference => difference.verdict)).bytes
 }
 
 fn print_differences(call: Call, differences: [Difference]) fails io.Error {
@@ -177,7 +182,7 @@ fn print_differences(call: Call, differences: [Difference]) fails io.Error {
 
   io.with_stdout(print => {
     for difference in differences { print(difference_text(call, difference)) }
-    print(summary_text(differences))
+    print(summary_text(differences.map(difference => difference.verdict)))
   })
 }
 
@@ -192,4 +197,15 @@ pub fn print_comparison(call: Call) fails io.Error {
   claim if succeeds { has_printed_comparison(call) }
 
   print_differences(call, compare.differences(Ladder(call)))
+}
+
+fn print_brief_ranges(ranges: [BriefRange]) fails io.Error {
+  io.with_stdout(print => {
+    for range in ranges { print(range_line(range.from, range.to, range.verdict)) }
+    print(summary_text(ranges.map(range => range.verdict)))
+  })
+}
+
+pub fn print_brief_comparison(call: Call) fails io.Error {
+  print_brief_ranges(compare.brief_ranges(compare.differences(Ladder(call))))
 }

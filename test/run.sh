@@ -32,7 +32,7 @@ grep -qF 'no such file or folder' err
 # Output that's lost to a full disk exits with 3.
 if [ -w /dev/full ]; then
   for command in 'ladder call.json' 'pick call.json 1000' 'compare call.json' 'needs call.json' \
-    --help 'pick -h'; do
+    'compare call.json --brief' --help 'pick -h'; do
     code=0
     "$PROGRAM" $command > /dev/full 2> err || code=$?
     test "$code" = 3
