@@ -362,6 +362,17 @@ test "compare prints what the model finds when people have needs" (
   expect output_for(sample, "compare call") == model.comparison(sample, 8 + 5 * 18)
 }
 
+test "compare --brief prints what the model finds by trying every speed" (
+  audio_kbps: u8,
+  sketches: [Sketch; 5],
+  heights: [Small?; 5],
+  size: u8,
+) with scenarios {
+  first = size % 5
+  sample = samples.with_needs(samples.sketched(audio_kbps % 8, sketches[first..]), heights[first..])
+  expect output_for(sample, "compare call --brief") == model.brief_comparison(sample, 8 + 5 * 18)
+}
+
 test "pick prints what the model chooses" (audio_kbps: u8, sketches: [Sketch; 8], kbps: u8)
     with scenarios {
   sample = samples.sketched(audio_kbps % 8, sketches)
@@ -403,6 +414,7 @@ test "every command matches the model when a need is among many levels" with sce
 
   sample = Call { audio_kbps: 3, people }
   expect output_for(sample, "compare call") == model.comparison(sample, 3 + 2 * 24)
+  expect output_for(sample, "compare call --brief") == model.brief_comparison(sample, 3 + 2 * 24)
   expect output_for(sample, "ladder call") == model.upgrades(sample, 3 + 2 * 24)
   expect output_for(sample, "pick call 16") == model.picked(sample, 16)
   expect output_for(sample, "needs call") == model.needs_met(sample, 3 + 2 * 24)
@@ -417,6 +429,7 @@ test "every command matches the model when people send many levels" with scenari
   // Nothing changes above 3 + 2 * 24 kbps.
   sample = Call { audio_kbps: 3, people }
   expect output_for(sample, "compare call") == model.comparison(sample, 3 + 2 * 24)
+  expect output_for(sample, "compare call --brief") == model.brief_comparison(sample, 3 + 2 * 24)
   expect output_for(sample, "ladder call") == model.upgrades(sample, 3 + 2 * 24)
   expect output_for(sample, "pick call 30") == model.picked(sample, 30)
 }
@@ -442,6 +455,7 @@ test "speeds at and past the 32-bit limit are printed exactly" with scenarios {
 test "a range that ends just below the highest speed isn't \"and up\"" with scenarios {
   sample = Call { audio_kbps: 4294967295, people: [samples.staircase("A", :height(1), 1)] }
   expect output_for(sample, "compare call").starts_with("1 to 4294967294 kbps: ")
+  expect output_for(sample, "compare call --brief").starts_with("1 to 4294967294 kbps: ")
 }
 
 test "compare says where the old formula misses a need, and counts that as poor" with scenarios {

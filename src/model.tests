@@ -122,6 +122,23 @@ pub fn comparison(call: Call, top: Int) -> Text {
     (finding(call, kbps), by_formula(call, kbps), by_ladder(call, kbps))
   })
 
+  ranges_text(states)
+}
+
+// What `compare --brief` prints. Neither selection may change above `top`.
+pub fn brief_comparison(call: Call, top: Int) -> Text {
+  states = List.filled_by(top + 1, kbps => {
+    first_line = if finding(call, kbps).lines().first() is some(line) { "{line}\n" } else { "" }
+    (first_line, List<Int>(), List<Int>())
+  })
+
+  ranges_text(states)
+}
+
+// Takes a state for each speed from 0: what's said about it, and any selections that tell it from
+// its neighbors. Each run of one state is a range, unless there's nothing to say.
+fn ranges_text(states: [(Text, List<Int>, List<Int>)]) -> Text {
+  top = states.size - 1
   var text = "", from = 0, ranges = 0, poor = 0
   for kbps, state in states {
     if kbps < top and states[kbps + 1] == state { continue }

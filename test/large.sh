@@ -63,3 +63,13 @@ BEGIN {
   range(from, from " kbps and up")
 }' > expected
 sed '$d; s/: the old formula .*//' out | tr -s ' ' | cmp - expected
+
+# The ladder runs ahead from its first rung, at 128 + 100 kbps. The old formula catches up when it
+# gives the last person 360p, at 128 + 200 * 699, and first sends a 720p at 128 + 200 * 1500.
+"$PROGRAM" compare call.json --brief > out
+diff - out <<'END'
+0 to 127 kbps: the old formula sends more than is left after audio
+228 to 139927 kbps: the old formula gives someone less than the ladder does
+300128 kbps and up: the old formula sends more than a tile can show
+The selections differ in 3 ranges, and the old formula chooses poorly in 3.
+END
