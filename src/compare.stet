@@ -280,11 +280,50 @@ pub proof fn verdicts_are_fair(ladder: Ladder, span: Span) {
 // included.
 pub data BriefRange { from: Kbps, to: Kbps, verdict: Verdict }
 
+spec fn encloses(range: BriefRange, span: Span) -> Bool {
+  range.from <= span.from and span.to <= range.to
+}
+
+// The ranges aren't empty, ascend and don't overlap, and no two that touch have the same verdict.
+pub spec fn is_joined(ranges: [BriefRange]) -> Bool {
+  (every range in ranges { range.from <= range.to })
+    and (every at in 0..ranges.size {
+      every earlier in 0..at { ranges[earlier].to < ranges[at].from }
+    })
+    and every at in 1..ranges.size {
+      ranges[at - 1].to + 1 < ranges[at].from or ranges[at - 1].verdict != ranges[at].verdict
+    }
+}
+
+// Each difference lies within a range that has its verdict, and the ranges cover no other speed.
+pub spec fn is_brief_form(differences: [Difference], ranges: [BriefRange]) -> Bool {
+  (every difference in differences {
+    any range in ranges {
+      encloses(range, difference.span) and range.verdict == difference.verdict
+    }
+  })
+    and every range in ranges {
+      every bandwidth in range.from..=range.to {
+        any difference in differences { covers(difference.span, bandwidth) }
+      }
+    }
+}
+
 // Joins the differences that touch and have the same verdict. Those with a gap between them stay
 // apart, since the selections agree there, and a range that covered it would say that they don't.
 pub fn brief_ranges(differences: [Difference]) -> List<BriefRange> {
+  proved require is_ascending(differences)
+  proved require every difference in differences { difference.span.from <= difference.span.to }
+  claim is_joined(result)
+  claim is_brief_form(differences, result)
+
   var ranges = List<BriefRange>()
-  for difference in differences {
+  for at, difference in differences {
+    invariant (ranges.size == 0) == (at == 0)
+    invariant if at > 0 { ranges[ranges.size - 1].to == differences[at - 1].span.to }
+    invariant is_joined(ranges)
+    invariant is_brief_form(differences[..at], ranges)
+
     Difference { span, verdict } = difference
     if ranges.last() is some(last) and last.to + 1 == span.from and last.verdict == verdict {
       ranges[ranges.size - 1].to = span.to
@@ -294,4 +333,22 @@ pub fn brief_ranges(differences: [Difference]) -> List<BriefRange> {
   }
 
   ranges
+}
+
+// A speed is in one of the ranges if, and only if, the old formula wouldn't make the ladder's
+// selection there.
+pub spec fn is_exact_in_brief(ladder: Ladder, ranges: [BriefRange]) -> Bool {
+  every bandwidth in 0..=max_kbps {
+    (any range in ranges { range.from <= bandwidth <= range.to })
+      == not is_equal_share(ladder.call, bandwidth, ladder.select(bandwidth))
+  }
+}
+
+pub proof fn the_brief_form_is_exact(
+  ladder: Ladder,
+  differences: [Difference],
+  ranges: [BriefRange],
+) {
+  require is_exact(ladder, differences), is_brief_form(differences, ranges)
+  claim is_exact_in_brief(ladder, ranges)
 }

@@ -40,6 +40,10 @@ fn run(command: Command) {
     any read_call(_) returned call { report.has_printed_comparison(call) }
   }
 
+  claim if succeeds and command is :compare(_, options) and options.brief {
+    any read_call(_) returned call { report.has_printed_brief_comparison(call) }
+  }
+
   // What's proved of the ladder's selection is true of the one that `pick` shows.
   claim before report.selection_text(shown, bandwidth, selection) {
     command is :pick(_, kbps)

@@ -2,7 +2,9 @@
 import io
 import unicode
 import ./call { Bitrate, Call, Kbps, Person, Quality, max_kbps }
-import ./compare { BriefRange, Difference, Span, Verdict, is_exact }
+import ./compare {
+  BriefRange, Difference, Span, Verdict, is_brief_form, is_exact, is_exact_in_brief, is_joined,
+}
 import ./ladder { Ladder, Rung }
 import ./needs { Need }
 
@@ -112,6 +114,9 @@ fn speeds_text(from: Kbps, to: Kbps) -> Text {
 }
 
 fn range_line(from: Kbps, to: Kbps, verdict: Verdict) -> Text {
+  // The claims on the output are written with this function, so it needs one of its own.
+  claim result.starts_with(speeds_text(from, to)) and result.ends_with("{verdict_text(verdict)}\n")
+
   "{speeds_text(from, to)}: the old formula {verdict_text(verdict)}\n"
 }
 
@@ -199,13 +204,39 @@ pub fn print_comparison(call: Call) fails io.Error {
   print_differences(call, compare.differences(Ladder(call)))
 }
 
+// A line for each range, in order, and then the summary.
+spec fn brief_text(ranges: [BriefRange]) -> [u8] {
+  ranges.flat_map(range => range_line(range.from, range.to, range.verdict).bytes)
+    + summary_text(ranges.map(range => range.verdict)).bytes
+}
+
 fn print_brief_ranges(ranges: [BriefRange]) fails io.Error {
+  claim if succeeds { io.printed() == brief_text(ranges) }
+
   io.with_stdout(print => {
     for range in ranges { print(range_line(range.from, range.to, range.verdict)) }
     print(summary_text(ranges.map(range => range.verdict)))
   })
 }
 
+// Says whether all that has been printed is the brief form of the exact comparison for this call.
+pub spec fn has_printed_brief_comparison(call: Call) -> Bool {
+  any compare.differences(ladder) returned found {
+    ladder.call == call and any compare.brief_ranges(_) returned ranges {
+      is_brief_form(found, ranges)
+        and is_joined(ranges)
+        and is_exact_in_brief(ladder, ranges)
+        and io.printed() == brief_text(ranges)
+    }
+  }
+}
+
 pub fn print_brief_comparison(call: Call) fails io.Error {
-  print_brief_ranges(compare.brief_ranges(compare.differences(Ladder(call))))
+  claim if succeeds { has_printed_brief_comparison(call) }
+
+  ladder = Ladder(call)
+  found = compare.differences(ladder)
+  ranges = compare.brief_ranges(found)
+  proof compare.the_brief_form_is_exact(ladder, found, ranges)
+  print_brief_ranges(ranges)
 }
