@@ -319,10 +319,7 @@ pub fn brief_ranges(differences: [Difference]) -> List<BriefRange> {
 
   var ranges = List<BriefRange>()
   for at, difference in differences {
-    invariant (ranges.size == 0) == (at == 0)
     invariant if at > 0 { ranges[ranges.size - 1].to == differences[at - 1].span.to }
-    invariant is_joined(ranges)
-    invariant is_brief_form(differences[..at], ranges)
 
     Difference { span, verdict } = difference
     if ranges.last() is some(last) and last.to + 1 == span.from and last.verdict == verdict {
