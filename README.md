@@ -31,6 +31,14 @@ can say what height someone's video needs, and the ladder then meets those needs
     528 to 577 kbps: the old formula gives someone less than the ladder does
       Cy  old: no video  ladder: 540p at 400
 
+    $ tmp/main compare examples/standup.json --brief
+    0 to 127 kbps: the old formula sends more than is left after audio
+    528 to 1327 kbps: the old formula gives someone less than the ladder does
+    1628 to 2427 kbps: the old formula does better, with bandwidth that the ladder leaves unused
+    2428 to 6127 kbps: the old formula gives someone less than the ladder does
+    6128 kbps and up: the old formula sends more than a tile can show
+    The selections differ in 5 ranges, and the old formula chooses poorly in 4.
+
     $ tmp/main needs examples/lecture.json
     person  needs        ladder from  old from
     Sign    360p at 500         1578      2628
@@ -45,16 +53,20 @@ these verdicts that applies: the old formula sends more than is left after audio
 the ladder meets, gives someone less than the ladder does, does better, or sends more than a tile can
 show. All but "does better" count as poor choices.
 
+`--brief`, before or after the file, leaves out the tables and joins ranges that touch and have the
+same verdict. Two ranges stay apart if the selections agree at any speed between them. The last line
+counts the ranges as they're printed.
+
 A bad argument or call file exits with 2, and lost output with 3. If the reader closes the pipe
 early, as `head` may, the exit code is 141.
 
 The output of `compare` grows with the square of the number of visible people. If all their rates
 differ, 49 people take under 0.1 s, 1,000 take 7 s, and 3,000 take 36 s and 400 MB. Its time grows
 with the visible people's levels times the size of the whole call, so hidden people count too:
-49 visible people among 10,000 take 4 s, and among 100,000 take 50 s and 400 MB. `needs` asks
-the C function about only some of the same speeds. Its time grows with the number of different needed
-rates times the size of the call: if everyone needs a different one, 1,000 people take 0.2 s and 10,000
-take 16 s.
+49 visible people among 10,000 take 4 s, and among 100,000 take 50 s and 400 MB. `--brief` makes the
+same search, so it takes about as long. `needs` asks the C function about only some of the same speeds.
+Its time grows with the number of different needed rates times the size of the call: if everyone needs
+a different one, 1,000 people take 0.2 s and 10,000 take 16 s.
 
 ## The call file
 It describes the call as one viewer sees it, as the two calls in examples/ do. Speeds are whole kbps,
@@ -101,8 +113,8 @@ For every call and every speed, of the ladder's selection, which is the one that
 `pick` prints a row for each person, with their own video, and with their needed level if, and only
 if, their need is unmet. `ladder` prints a row for each upgrade, in order.
 
-For every call, of a `compare` that runs to its end. Here "the old formula" is its description in
-src/legacy.stet, and not the C code:
+For every call, of a `compare` without `--brief` that runs to its end. Here "the old formula" is its
+description in src/legacy.stet, and not the C code:
 - A speed is in a printed range if, and only if, the two selections differ there. The ranges ascend,
   and don't overlap.
 - The output is one text for each of those ranges, then the summary, and nothing else. That text
@@ -114,6 +126,13 @@ src/legacy.stet, and not the C code:
   tile can show", the ladder already fills the tile of everyone who differs. Where it "misses a
   need", someone has no picture, or one that's shorter than they asked, than their tile and than the
   ladder's.
+
+For every call, and of that same description, of a `compare --brief` that runs to its end:
+- Each range of the full form lies within exactly one brief range, which has the same verdict.
+- A speed is in a brief range if, and only if, the two selections differ there. The ranges ascend and
+  don't overlap, and no two that touch have the same verdict.
+- The output is one text for each of those ranges, then the summary, and nothing else. That text
+  starts with the range's speeds, and ends with its verdict.
 
 For every call, and of that same description, `needs` prints a row for each person with a need, in the
 file's order, and for nobody else. Both of a row's speeds are exact: the need is met there and at every
@@ -129,16 +148,18 @@ column, and that nothing else is in that text.
 ## What's checked at run time
 Nothing is proved of the C code, which runs in a sandbox. Every answer that it gives is checked
 against the description, and the tool panics, with exit code 101, if one doesn't match. `compare` asks
-it about both ends of every range, and of every gap between ranges. `needs` asks it about each speed
-under "old from", the one below it, and 4,294,967,295 kbps. So if you change the C formula, change the
-description too, and `stet prove` will say whether the ranges and speeds are still right.
+it about both ends of every range, and of every gap between ranges. With `--brief` it asks about the
+same speeds as without. `needs` asks it about each speed under "old from", the one below it, and
+4,294,967,295 kbps. So if you change the C formula, change the description too, and `stet prove` will
+say whether the ranges and speeds are still right.
 
 ## What's only tested
 - That the C code follows the description at the speeds that it isn't asked about. Tests sweep
   every speed at which a small call can change, and try speeds near the 32-bit limit.
-- The printed text, including its speeds, levels and totals, and that no range is split needlessly.
-  All four commands are compared with a slow model, src/model.tests, on generated calls of up to
-  eight people, and on calls with up to twelve levels. test/large.sh checks every range and row for
-  200 visible people, and test/many_needs.sh every row of `needs` for 100,000.
+- The printed text, including its speeds, levels and totals, and that no range of the full form is split
+  needlessly. All four commands and `--brief` are compared with a slow model, src/model.tests, on
+  generated calls of up to eight people, and on calls with up to twelve levels. test/large.sh checks
+  every range and row of both forms for 200 visible people, and test/many_needs.sh every row of `needs`
+  for 100,000.
 - That `compare` and `needs` run to their end, and ask the C function about the speeds named above.
 - Reading the file and the arguments, and the other exit codes.
