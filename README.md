@@ -100,50 +100,45 @@ person's tile are left out. The rest are ordered by these rules, where each brea
 The viewer gets upgrades from the start of the ladder, until one doesn't fit.
 
 ## What's proved
-For every call and every speed, of the ladder's selection, which is the one that `pick` prints:
+These hold for every call, as it was read, whenever a command runs to its end. They share two limits:
+- "The old formula" here is its description in src/legacy.stet, and not the C code.
+- The proofs settle which ranges, rows and verdicts are printed. Turning those into text is only
+  tested: that a line has the right name, numbers and words, in the right columns, and nothing else.
+  So are the totals that end `pick`, and the two counts in the summary that ends `compare`.
+
+**The ladder's selection,** which is the one that `pick` prints, at every speed:
 - Video never exceeds the bandwidth left after audio, and there's none if audio takes it all.
 - More bandwidth never lowers anyone's quality.
 - A hidden person gets no video. Nobody gets a level that they don't send, or one that's taller than
   the first to fill their tile.
-- Everyone gets the best level for their tile, unless there's a next upgrade that doesn't fit.
+- Everyone gets the best level for their tile, unless the ladder's next upgrade doesn't fit.
 - All four rules of the order hold, and each person's needed level is the one that's described above.
 - While any need is unmet, a listener without a need gets no video, a screen or speaker without one
   gets at most their lowest level, and nobody with one gets more than their needed level.
 
-`pick` prints a row for each person, with their own video, and with their needed level if, and only
-if, their need is unmet. `ladder` prints a row for each upgrade, in order.
+**`pick`** prints a row for each person, with their own video, and with their needed level if, and only
+if, their need is unmet. **`ladder`** prints a row for each upgrade, in order.
 
-For every call, of a `compare` without `--brief` that runs to its end. Here "the old formula" is its
-description in src/legacy.stet, and not the C code:
-- A speed is in a printed range if, and only if, the two selections differ there. The ranges ascend,
-  and don't overlap.
-- The output is one text for each of those ranges, then the summary, and nothing else. That text
-  starts with the range's speeds, and ends with its verdict and a table. The table has a row for each
-  person whose video differs, in the file's order, and no other row.
-- A range's selections and verdict are right at every one of its speeds.
-- The old formula is said to send too much only in the underflow. Where it "does better", its video
-  fits, nobody gets less, and it uses more bandwidth than the ladder. Where it "sends more than a
-  tile can show", the ladder already fills the tile of everyone who differs. Where it "misses a
-  need", someone has no picture, or one that's shorter than they asked, than their tile and than the
-  ladder's.
+**`compare`,** with or without `--brief`:
+- A speed is in a printed range if, and only if, the two selections differ there.
+- The ranges ascend and don't overlap. Each is printed once, and only the summary follows them.
+- A range's verdict is right at every one of its speeds.
+- The old formula "sends more than is left after audio" only in the underflow.
+- Where it "misses a need", it gives someone with a need no video, or video that's shorter than all
+  three of the height they asked for, their tile and what the ladder gives them.
+- Where it "does better", its video fits, nobody gets less, and it uses more bandwidth than the ladder.
+- Where it "sends more than a tile can show", the ladder already fills the tile of everyone who differs.
+- Without `--brief`, a range's table has a row for just the people whose video differs, in the file's
+  order. Both selections are right at every speed in the range.
+- With `--brief`, no two ranges that touch have the same verdict. Each range of the full form lies
+  within exactly one brief range, which has the same verdict.
 
-For every call, and of that same description, of a `compare --brief` that runs to its end:
-- Each range of the full form lies within exactly one brief range, which has the same verdict.
-- A speed is in a brief range if, and only if, the two selections differ there. The ranges ascend and
-  don't overlap, and no two that touch have the same verdict.
-- The output is one text for each of those ranges, then the summary, and nothing else. That text
-  starts with the range's speeds, and ends with its verdict.
+**`needs`** prints a row for each person with a need, in the file's order, and for nobody else. Both of
+a row's speeds are exact: the need is met there and at every higher speed, and isn't met at one kbps
+less. The answer is `never` if, and only if, the need is unmet at 4,294,967,295 kbps.
 
-For every call, and of that same description, `needs` prints a row for each person with a need, in the
-file's order, and for nobody else. Both of a row's speeds are exact: the need is met there and at every
-higher speed, and isn't met at one kbps less. There's no speed just if it's unmet at the highest.
-
-Unless a closed pipe or a panic stops it, the tool exits with 3 exactly when writing its output fails.
-
-The proofs start from the call as it was read. They settle which ranges, rows and verdicts are
-printed. Turning a speed, a level, a verdict, a row or a summary into text is only tested, including
-that a row of `compare`, `ladder` or `needs` names the right person, that each speed is in the right
-column, and that nothing else is in that text.
+**Lost output.** Unless a closed pipe or a panic stops it, the tool exits with 3 exactly when writing
+its output fails.
 
 ## What's checked at run time
 Nothing is proved of the C code, which runs in a sandbox. Every answer that it gives is checked
@@ -161,5 +156,6 @@ say whether the ranges and speeds are still right.
   generated calls of up to eight people, and on calls with up to twelve levels. test/large.sh checks
   every range and row of both forms for 200 visible people, and test/many_needs.sh every row of `needs`
   for 100,000.
-- That `compare` and `needs` run to their end, and ask the C function about the speeds named above.
+- That each command runs to its end, and that `compare` and `needs` ask the C function about the
+  speeds named above.
 - Reading the file and the arguments, and the other exit codes.
