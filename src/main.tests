@@ -131,6 +131,45 @@ test "compare says so if nothing differs" with scenarios {
   })
 }
 
+test "compare leaves no trace of hidden people, and counts one who sends nothing" with scenarios {
+  two: List<Level> = [Level { height: 180, kbps: 150 }, Level { height: 360, kbps: 500 }]
+  people: List<Person> = [
+    needing(720, camera("A hidden screen with a long name", :screen, :hidden)),
+    Person { name: "Ann", tile: :height(360), levels: two },
+    Person { name: "Guest", tile: :hidden, levels: [] },
+    Person { name: "Dark", tile: :height(180), levels: [] },
+    Person { name: "Ann", role: :speaker, tile: :hidden, levels: [Level { height: 90, kbps: 30 }] },
+    needing(360, camera("Sign", :listener, :height(360))),
+    camera("Guest", :listener, :hidden),
+  ]
+
+  expected = """
+    0 to 63 kbps: the old formula sends more than is left after audio
+      Ann   old: 360p at 500   ladder: no video
+      Sign  old: 720p at 1500  ladder: no video
+    214 to 513 kbps: the old formula gives someone less than the ladder does
+      Sign  old: no video  ladder: 180p at 150
+    514 to 563 kbps: the old formula does better, with bandwidth that the ladder leaves unused
+      Ann  old: 180p at 150  ladder: no video
+    564 to 713 kbps: the old formula misses a need that the ladder meets
+      Ann   old: 180p at 150  ladder: no video
+      Sign  old: 180p at 150  ladder: 360p at 500
+    714 to 1063 kbps: the old formula misses a need that the ladder meets
+      Sign  old: 180p at 150  ladder: 360p at 500
+    1064 to 1563 kbps: the old formula misses a need that the ladder meets
+      Ann   old: 180p at 150  ladder: 360p at 500
+      Sign  old: 180p at 150  ladder: 360p at 500
+    4564 kbps and up: the old formula sends more than a tile can show
+      Sign  old: 720p at 1500  ladder: 360p at 500
+    The selections differ in 7 ranges, and the old formula chooses poorly in 6.
+    """
+
+  with_tool(() => {
+    write_file("call", json.encode(Call { audio_kbps: 64, people }))
+    expect run_command("compare call") == printed(expected)
+  })
+}
+
 test "compare --brief prints a line for each run of one verdict" with scenarios {
   expected = """
     0 to 127 kbps: the old formula sends more than is left after audio
@@ -230,6 +269,14 @@ test "compare --brief names a range of one speed by that speed" with scenarios {
 test "compare --brief says so if nothing differs" with scenarios {
   sample = Call { audio_kbps: 64, people: [camera("Di", :listener, :hidden)] }
   check_brief(sample, "The selections are the same at every speed.")
+}
+
+test "compare --brief finds no difference if everyone is hidden" with scenarios {
+  people: List<Person> = [
+    camera("Ann", :speaker, :hidden),
+    Person { name: "Bo", tile: :hidden, levels: [] },
+  ]
+  check_brief(Call { audio_kbps: 128, people }, "The selections are the same at every speed.")
 }
 
 test "compare --brief doesn't cover speeds at which the selections agree" with scenarios {
