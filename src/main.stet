@@ -7,6 +7,7 @@ import json
 import system
 import ./call { Call, Kbps }
 import ./ladder { Ladder }
+import ./legacy
 import ./needs
 import ./report
 
@@ -42,6 +43,12 @@ fn run(command: Command) {
 
   claim if succeeds and command is :compare(_, options) and options.brief {
     any read_call(_) returned call { report.has_printed_brief_comparison(call) }
+  }
+
+  // A command may ask the C function about thousands of speeds, and each answer takes time and
+  // memory for everyone that it's about. So it's never about someone who's hidden.
+  claim before legacy.select(asked, _) {
+    every person in asked.people { person.tile is not :hidden }
   }
 
   // What's proved of the ladder's selection is true of the one that `pick` shows.

@@ -420,6 +420,44 @@ test "compare --brief prints what the model finds by trying every speed" (
   expect output_for(sample, "compare call --brief") == model.brief_comparison(sample, 8 + 5 * 18)
 }
 
+// What a command prints, and every question that it puts to the C function.
+fn output_and_questions(sample: Call, command: Str) -> (Text, List<(u32, List<legacy.Stream>)>) {
+  earlier = legacy.Legacy.divide.calls.size
+  var output = ""
+  with_tool(() => {
+    write_file("call", json.encode(sample))
+    outcome = run_command(command)
+    expect outcome.exit_code == 0 and outcome.stderr == ""
+    output = outcome.stdout
+  })
+
+  asked = legacy.Legacy.divide.calls[earlier..]
+  (output, asked.map(question => (question.args.bandwidth_kbps, copy question.args.streams)))
+}
+
+test "hidden people change neither what's printed nor what the C function is asked" (
+  audio_kbps: u8,
+  sketches: [Sketch; 6],
+  heights: [Small?; 6],
+  hides: [Bool; 6],
+) with scenarios {
+  sample = samples.with_needs(samples.sketched(audio_kbps % 8, sketches), heights)
+  var everyone = List<Person>(), visible = List<Person>()
+  for who, person in sample.people {
+    if hides[who] or person.tile == :hidden {
+      everyone.push(Person { ..person, name: "Hidden, with a long name", tile: :hidden })
+    } else {
+      everyone.push(person)
+      visible.push(person)
+    }
+  }
+
+  for command in ["compare call", "compare call --brief", "needs call"] {
+    expect output_and_questions(Call { ..sample, people: everyone }, command)
+      == output_and_questions(Call { ..sample, people: visible }, command)
+  }
+}
+
 test "pick prints what the model chooses" (audio_kbps: u8, sketches: [Sketch; 8], kbps: u8)
     with scenarios {
   sample = samples.sketched(audio_kbps % 8, sketches)
