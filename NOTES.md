@@ -24,6 +24,7 @@
    isn't met at one kbps less.
 9. Each range of the full comparison lies within exactly one range of the brief form, which has the
    same verdict.
+10. Adding or removing hidden people never changes what `compare` prints.
 
 ## Other rules
 - The ladder may leave bandwidth unused, even behind a costly screen. If a screen's lowest level is
@@ -39,6 +40,9 @@
 - Several people may be screens or speakers at once. Someone who shares a screen while speaking is
   listed as a screen.
 - A hidden screen or speaker is hidden like anyone else.
+- Hidden people cost `compare` and `needs` little more than reading them does, wherever they are in the
+  file and whatever they send. With 49 visible people among 100,000, who all send nine levels, either
+  form of `compare` answers in under two seconds and 150 MB.
 - A visible person may send no levels. They get no video, but the old formula still counts their share.
 - Names are only labels, so two people may have the same one. They have no length limit. Control
   characters in them print as U+FFFD.

@@ -61,11 +61,10 @@ A bad argument or call file exits with 2, and lost output with 3. If the reader 
 early, as `head` may, the exit code is 141.
 
 The output of `compare` grows with the square of the number of visible people. If all their rates
-differ, 49 people take under 0.1 s, 1,000 take 7 s, and 3,000 take 36 s and 400 MB. Its time grows
-with the visible people's levels times the size of the whole call, so hidden people count too:
-49 visible people among 10,000 take 4 s, and among 100,000 take 50 s and 400 MB. `--brief` makes the
+differ, 49 people take under 0.1 s, 1,000 take 7 s, and 3,000 take 36 s and 400 MB. Hidden people
+cost little more than reading them does. `--brief` makes the
 same search, so it takes about as long. `needs` asks the C function about only some of the same speeds.
-Its time grows with the number of different needed rates times the size of the call: if everyone needs
+Its time grows with the number of different needed rates times the visible people: if everyone needs
 a different one, 1,000 people take 0.2 s and 10,000 take 16 s.
 
 ## The call file
@@ -119,7 +118,7 @@ These hold for every call, as it was read, whenever a command runs to its end. T
 **`pick`** prints a row for each person, with their own video, and with their needed level if, and only
 if, their need is unmet. **`ladder`** prints a row for each upgrade, in order.
 
-**`compare`,** with or without `--brief`:
+**`compare`,** with or without `--brief`, works on the call without its hidden people:
 - A speed is in a printed range if, and only if, the two selections differ there.
 - The ranges ascend and don't overlap. Each is printed once, and only the summary follows them.
 - A range's verdict is right at every one of its speeds.
@@ -145,12 +144,16 @@ Nothing is proved of the C code, which runs in a sandbox. Every answer that it g
 against the description, and the tool panics, with exit code 101, if one doesn't match. `compare` asks
 it about both ends of every range, and of every gap between ranges. With `--brief` it asks about the
 same speeds as without. `needs` asks it about each speed under "old from", the one below it, and
-4,294,967,295 kbps. So if you change the C formula, change the description too, and `stet prove` will
-say whether the ranges and speeds are still right.
+4,294,967,295 kbps. It's told only about the visible people, so these checks wouldn't notice if it
+gave hidden people video or a share. If you change the C formula, change the description too, and
+`stet prove` will say whether the ranges and speeds are still right.
 
 ## What's only tested
 - That the C code follows the description at the speeds that it isn't asked about. Tests sweep
   every speed at which a small call can change, and try speeds near the 32-bit limit.
+- That the C code gives hidden people no video and no share, which is tested on generated calls.
+- That adding or removing hidden people never changes what `compare` prints. That's tested on generated
+  calls, and test/webinar.sh checks the output and the time with an audience of 99,951.
 - The printed text, including its speeds, levels and totals, and that no range of the full form is split
   needlessly. All four commands and `--brief` are compared with a slow model, src/model.tests, on
   generated calls of up to eight people, and on calls with up to twelve levels. test/large.sh checks

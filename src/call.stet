@@ -70,6 +70,12 @@ pub fn Person.needed_quality(self) -> Quality {
   @levels.partition_point(level => level.height < height) + 1
 }
 
+// Hidden people get no video from the ladder or from the old formula, and don't change anyone
+// else's. So work that's repeated at many speeds is done without them.
+pub fn Call.without_hidden(self) -> Call {
+  Call { audio_kbps: @audio_kbps, people: @people.filter(person => person.tile is not :hidden) }
+}
+
 // Says whether a selection gives each person either no video or a level that they send.
 pub fn Call.offers(self, selection: [Quality]) -> Bool {
   selection.size == @people.size

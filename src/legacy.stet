@@ -103,9 +103,10 @@ pub fn speeds_for(call: Call, wanted: [Quality]) -> List<Int> {
   }
 
   // The speeds come from the description, so the C function is checked on both sides of each, and
-  // at the highest. An answer takes time for everyone in the call, so no speed is asked about
-  // twice.
-  for bandwidth in ends { _ = select(call, bandwidth) }
+  // at the highest. An answer takes time for everyone that it's about, so hidden people are left
+  // out, and no speed is asked about twice.
+  seen = call.without_hidden()
+  for bandwidth in ends { _ = select(seen, bandwidth) }
   speeds
 }
 

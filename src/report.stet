@@ -191,17 +191,20 @@ fn print_differences(call: Call, differences: [Difference]) fails io.Error {
   })
 }
 
-// Says whether all that has been printed is the exact comparison for this call.
+// Says whether all that has been printed is the exact comparison for this call's visible people.
 pub spec fn has_printed_comparison(call: Call) -> Bool {
   any compare.differences(ladder) returned found {
-    ladder.call == call and is_exact(ladder, found) and io.printed() == comparison_text(call, found)
+    ladder.call == call.without_hidden()
+      and is_exact(ladder, found)
+      and io.printed() == comparison_text(ladder.call, found)
   }
 }
 
 pub fn print_comparison(call: Call) fails io.Error {
   claim if succeeds { has_printed_comparison(call) }
 
-  print_differences(call, compare.differences(Ladder(call)))
+  ladder = Ladder(call.without_hidden())
+  print_differences(ladder.call, compare.differences(ladder))
 }
 
 // A line for each range, in order, and then the summary.
@@ -219,10 +222,10 @@ fn print_brief_ranges(ranges: [BriefRange]) fails io.Error {
   })
 }
 
-// Says whether all that has been printed is the brief form of the exact comparison for this call.
+// Says whether all that has been printed is the brief form of that comparison.
 pub spec fn has_printed_brief_comparison(call: Call) -> Bool {
   any compare.differences(ladder) returned found {
-    ladder.call == call and any compare.brief_ranges(_) returned ranges {
+    ladder.call == call.without_hidden() and any compare.brief_ranges(_) returned ranges {
       is_brief_form(found, ranges)
         and is_joined(ranges)
         and is_exact_in_brief(ladder, ranges)
@@ -234,7 +237,7 @@ pub spec fn has_printed_brief_comparison(call: Call) -> Bool {
 pub fn print_brief_comparison(call: Call) fails io.Error {
   claim if succeeds { has_printed_brief_comparison(call) }
 
-  ladder = Ladder(call)
+  ladder = Ladder(call.without_hidden())
   found = compare.differences(ladder)
   ranges = compare.brief_ranges(found)
   proof compare.the_brief_form_is_exact(ladder, found, ranges)
