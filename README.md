@@ -118,7 +118,9 @@ These hold for every call, as it was read, whenever a command runs to its end. T
 **`pick`** prints a row for each person, with their own video, and with their needed level if, and only
 if, their need is unmet. **`ladder`** prints a row for each upgrade, in order.
 
-**`compare`,** with or without `--brief`, works on the call without its hidden people:
+**`compare`,** with or without `--brief`:
+- It leaves out the hidden people and nobody else, and that changes neither selection for anyone. So
+  the rest of this list is true of the whole call.
 - A speed is in a printed range if, and only if, the two selections differ there.
 - The ranges ascend and don't overlap. Each is printed once, and only the summary follows them.
 - A range's verdict is right at every one of its speeds.

@@ -70,9 +70,50 @@ pub fn Person.needed_quality(self) -> Quality {
   @levels.partition_point(level => level.height < height) + 1
 }
 
+// The index that the person at `who` has among the visible people.
+pub spec fn place(call: Call, who: Int) -> Int {
+  call.people[..who.clamp(0, call.people.size)].count(person => person.tile is not :hidden)
+}
+
+pub spec fn is_visible(call: Call, who: Int) -> Bool {
+  0 <= who < call.people.size and call.people[who].tile is not :hidden
+}
+
+// Says whether `seen` has the same audio as `whole`, and just its visible people, in their order.
+pub spec fn is_visible_part(seen: Call, whole: Call) -> Bool {
+  seen.audio_kbps == whole.audio_kbps
+    and seen.people.size == whole.people.count(person => person.tile is not :hidden)
+    and (every who, person in whole.people {
+      if is_visible(whole, who) {
+        0 <= place(whole, who) < seen.people.size and seen.people[place(whole, who)] == person
+      }
+    })
+    and every at in 0..seen.people.size {
+      any who in 0..whole.people.size { is_visible(whole, who) and place(whole, who) == at }
+    }
+}
+
+// Says whether a selection for a whole call gives the hidden people no video, and everyone else
+// what a selection for its visible part does.
+pub spec fn is_same_video(
+  whole: Call,
+  of_whole: [Quality],
+  seen: Call,
+  of_seen: [Quality],
+) -> Bool {
+  of_whole.size == whole.people.size
+    and of_seen.size == seen.people.size
+    and every who, quality in of_whole {
+      if is_visible(whole, who) { of_seen.get(place(whole, who)) == quality } else { quality == 0 }
+    }
+}
+
 // Hidden people get no video from the ladder or from the old formula, and don't change anyone
 // else's. So work that's repeated at many speeds is done without them.
 pub fn Call.without_hidden(self) -> Call {
+  claim is_visible_part(result, self)
+
+  proof visible_people_have_places(self, @people.size)
   Call { audio_kbps: @audio_kbps, people: @people.filter(person => person.tile is not :hidden) }
 }
 

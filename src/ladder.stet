@@ -1,8 +1,8 @@
 // The new formula. Every upgrade that a viewer could use is put in one order, which doesn't depend
 // on the bandwidth, and the viewer gets upgrades from the start of it until one doesn't fit.
 import ./call {
-  Call, Kbps, Person, Quality, Role, Selection, max_kbps, one_change_changes_one_cost, stream_cost,
-  video_cost,
+  Call, Kbps, Person, Quality, Role, Selection, is_same_video, is_visible, is_visible_part,
+  max_kbps, one_change_changes_one_cost, place, places_ascend, stream_cost, video_cost,
 }
 
 part proofs/ladder
@@ -441,5 +441,21 @@ pub proof fn selection_holds(ladder: Ladder, from: Kbps, bandwidth: Kbps) {
     if high[who] > 0 {
       prove is_useful(ladder.call, Upgrade { who, quality: high[who] })
     }
+  }
+}
+
+// Leaving out the hidden people doesn't change what the ladder gives anyone else.
+pub proof fn the_ladder_ignores_hidden_people(whole: Ladder, seen: Ladder, bandwidth: Kbps) {
+  require is_visible_part(seen.call, whole.call)
+  claim is_same_video(whole.call, whole.select(bandwidth), seen.call, seen.select(bandwidth))
+
+  first_rungs_match(whole, seen, whole.rungs.size)
+  spec of_whole = whole.select(bandwidth)
+  spec of_seen = seen.select(bandwidth)
+  prove every who in 0..of_whole.size {
+    if is_visible(whole.call, who) { of_seen[place(whole.call, who)] == of_whole[who] }
+  } by {
+    spec quality = max(of_seen[place(whole.call, who)], of_whole[who])
+    if quality > 0 { prove is_useful(whole.call, Upgrade { who, quality }) }
   }
 }

@@ -1,6 +1,7 @@
 // The media team's old formula. legacy.c answers the port, by calling c/equal_share.c.
 import ./call {
-  Call, Kbps, Person, Quality, Selection, cost_of, cost_of_first, max_kbps, video_cost,
+  Call, Kbps, Person, Quality, Selection, cost_of, cost_of_first, is_same_video, is_visible,
+  is_visible_part, place, max_kbps, video_cost,
 }
 
 part proofs/legacy
@@ -115,11 +116,7 @@ pub proof fn there_is_one_selection(call: Call, bandwidth: Int, one: Selection, 
   claim one == other
 
   prove every who in 0..one.size { one[who] == other[who] } by {
-    spec levels = call.people[who].levels
-    spec least = min(one[who], other[who])
-    if one[who] != other[who] {
-      prove (least < one[who]) == (levels[least].kbps <= equal_share(call, bandwidth))
-    }
+    there_is_one_best(call.people[who], equal_share(call, bandwidth), one[who], other[who])
   }
 }
 
@@ -135,4 +132,39 @@ pub proof fn it_fits_unless_it_underflows(call: Call, bandwidth: Kbps, selection
   claim video_cost(call, selection) <= bandwidth - call.audio_kbps
 
   first_people_fit(call, selection, equal_share(call, bandwidth), call.people.size)
+}
+
+// Leaving out the hidden people doesn't change what the old formula gives anyone else.
+pub proof fn the_formula_ignores_hidden_people(
+  whole: Call,
+  seen: Call,
+  bandwidth: Int,
+  of_whole: Selection,
+  of_seen: Selection,
+) {
+  require is_visible_part(seen, whole)
+
+  spec is_same = is_same_video(whole, of_whole, seen, of_seen)
+  claim if is_equal_share(whole, bandwidth, of_whole) {
+    is_same == is_equal_share(seen, bandwidth, of_seen)
+  }
+
+  claim if is_same and is_equal_share(seen, bandwidth, of_seen) {
+    is_equal_share(whole, bandwidth, of_whole)
+  }
+
+  prove every person in seen.people { person.tile is not :hidden }
+  prove equal_share(whole, bandwidth) == equal_share(seen, bandwidth)
+  if is_equal_share(whole, bandwidth, of_whole) and is_equal_share(seen, bandwidth, of_seen) {
+    prove every who in 0..of_whole.size {
+      if is_visible(whole, who) { of_seen[place(whole, who)] == of_whole[who] }
+    } by {
+      there_is_one_best(
+        whole.people[who],
+        equal_share(whole, bandwidth),
+        of_whole[who],
+        of_seen[place(whole, who)],
+      )
+    }
+  }
 }

@@ -192,6 +192,7 @@ fn print_differences(call: Call, differences: [Difference]) fails io.Error {
 }
 
 // Says whether all that has been printed is the exact comparison for this call's visible people.
+// compare.stet proves that the whole call has the same ranges and verdicts.
 pub spec fn has_printed_comparison(call: Call) -> Bool {
   any compare.differences(ladder) returned found {
     ladder.call == call.without_hidden()

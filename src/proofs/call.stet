@@ -1,4 +1,4 @@
-// Lemmas about what a selection costs.
+// Lemmas about what a selection costs, and about where the visible people are.
 part of call
 
 pub spec fn cost_of_first(call: Call, selection: [Quality], count: Int) -> Int {
@@ -24,5 +24,43 @@ proof fn first_people_cost_more(call: Call, less: Selection, more: Selection, co
   if count > 0 {
     first_people_cost_more(call, less, more, count - 1)
     prove cost_of(call, less, count - 1) <= cost_of(call, more, count - 1)
+  }
+}
+
+proof fn visible_people_have_places(call: Call, count: Size) {
+  require count <= call.people.size
+
+  spec seen = call.people[..count].filter(person => person.tile is not :hidden)
+  claim seen.size == place(call, count)
+  claim every who in 0..count {
+    if is_visible(call, who) {
+      0 <= place(call, who) < seen.size and seen[place(call, who)] == call.people[who]
+    }
+  }
+
+  claim every at in 0..seen.size {
+    any who in 0..count { is_visible(call, who) and place(call, who) == at }
+  }
+
+  if count > 0 { visible_people_have_places(call, count - 1) }
+}
+
+pub proof fn places_ascend(call: Call, early: Int, late: Int) {
+  claim if is_visible(call, early) and early < late { place(call, early) < place(call, late) }
+}
+
+pub proof fn the_same_video_costs_the_same(
+  whole: Call,
+  of_whole: Selection,
+  seen: Call,
+  of_seen: Selection,
+  count: Size,
+) {
+  require is_visible_part(seen, whole), is_same_video(whole, of_whole, seen, of_seen)
+  require count <= whole.people.size
+  claim cost_of_first(whole, of_whole, count) == cost_of_first(seen, of_seen, place(whole, count))
+
+  if count > 0 {
+    the_same_video_costs_the_same(whole, of_whole, seen, of_seen, count - 1)
   }
 }

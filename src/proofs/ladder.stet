@@ -47,3 +47,73 @@ proof fn a_rung_arrives_at_its_speed(ladder: Ladder, at: Int) {
 
   prove ladder.rungs[0].needs_kbps >= 1
 }
+
+// Says whether an upgrade in a whole call and one in its visible part do the same for one person.
+spec fn is_same_upgrade(whole: Call, in_whole: Upgrade, in_seen: Upgrade) -> Bool {
+  in_seen.who == place(whole, in_whole.who) and in_seen.quality == in_whole.quality
+}
+
+proof fn ranks_match(
+  whole: Call,
+  seen: Call,
+  one: Upgrade,
+  other: Upgrade,
+  one_seen: Upgrade,
+  other_seen: Upgrade,
+) {
+  require is_visible_part(seen, whole), is_useful(whole, one), is_useful(whole, other)
+  require is_same_upgrade(whole, one, one_seen), is_same_upgrade(whole, other, other_seen)
+  claim is_useful(seen, one_seen) and is_useful(seen, other_seen)
+  claim (rank(whole, one) < rank(whole, other)) == (rank(seen, one_seen) < rank(seen, other_seen))
+
+  places_ascend(whole, one.who, other.who)
+  places_ascend(whole, other.who, one.who)
+}
+
+// Both ladders have the same upgrades, sorted by ranks that agree, so they have the same rungs.
+proof fn first_rungs_match(whole: Ladder, seen: Ladder, count: Size) {
+  require is_visible_part(seen.call, whole.call), count <= whole.rungs.size
+  claim count <= seen.rungs.size and every at in 0..count {
+    is_same_upgrade(whole.call, whole.rungs[at].upgrade, seen.rungs[at].upgrade)
+      and whole.rungs[at].needs_kbps == seen.rungs[at].needs_kbps
+  }
+
+  if count > 0 {
+    first_rungs_match(whole, seen, count - 1)
+    next_upgrades_match(whole, seen, count - 1)
+  }
+}
+
+proof fn next_upgrades_match(whole: Ladder, seen: Ladder, at: Size) {
+  require is_visible_part(seen.call, whole.call), at < whole.rungs.size, at <= seen.rungs.size
+  require every i in 0..at {
+    is_same_upgrade(whole.call, whole.rungs[i].upgrade, seen.rungs[i].upgrade)
+  }
+
+  claim at < seen.rungs.size
+    and is_same_upgrade(whole.call, whole.rungs[at].upgrade, seen.rungs[at].upgrade)
+
+  // The whole call's next upgrade is somewhere on the other ladder, and not among those that match.
+  spec next = whole.rungs[at].upgrade
+  prove is_visible(whole.call, next.who)
+  spec moved = Upgrade { who: place(whole.call, next.who), quality: next.quality }
+  prove is_useful(seen.call, moved)
+  prove every i in 0..at { seen.rungs[i].upgrade != moved } by {
+    ranks_match(whole.call, seen.call, whole.rungs[i].upgrade, next, seen.rungs[i].upgrade, moved)
+  }
+
+  prove at < seen.rungs.size
+
+  // The same goes for the other ladder's next upgrade, so neither ranks before the other.
+  spec rival = seen.rungs[at].upgrade
+  prove rank(seen.call, rival) <= rank(seen.call, moved)
+  prove every who in 0..whole.call.people.size {
+    if is_visible(whole.call, who) and place(whole.call, who) == rival.who { rival == moved }
+  } by {
+    spec original = Upgrade { who, quality: rival.quality }
+    prove is_useful(whole.call, original)
+    prove every i in 0..at { whole.rungs[i].upgrade != original }
+    prove rank(whole.call, next) <= rank(whole.call, original)
+    ranks_match(whole.call, seen.call, original, next, rival, moved)
+  }
+}
