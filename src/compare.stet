@@ -395,8 +395,6 @@ pub proof fn the_whole_call_has_the_same_verdicts(
   claim is_same_video(whole.call, span.by_ladder, seen.call, shown.by_ladder)
   claim due_verdict(whole.call, span, bandwidth) == difference.verdict
 
-  prove seen.select(bandwidth) == shown.by_ladder
-    and is_equal_share(seen.call, bandwidth, shown.by_formula)
   the_ladder_ignores_hidden_people(whole, seen, bandwidth)
   the_formula_ignores_hidden_people(whole.call, seen.call, bandwidth, by_formula, shown.by_formula)
   the_same_video_has_one_verdict(whole.call, span, seen.call, shown, bandwidth)

@@ -153,6 +153,7 @@ pub proof fn the_formula_ignores_hidden_people(
     is_equal_share(whole, bandwidth, of_whole)
   }
 
+  // Both calls have as many visible people, so the share is the same.
   prove every person in seen.people { person.tile is not :hidden }
   prove equal_share(whole, bandwidth) == equal_share(seen, bandwidth)
   if is_equal_share(whole, bandwidth, of_whole) and is_equal_share(seen, bandwidth, of_seen) {

@@ -66,6 +66,7 @@ proof fn ranks_match(
   claim is_useful(seen, one_seen) and is_useful(seen, other_seen)
   claim (rank(whole, one) < rank(whole, other)) == (rank(seen, one_seen) < rank(seen, other_seen))
 
+  // A tie goes to whoever is earlier in the call, and either of the two may be.
   places_ascend(whole, one.who, other.who)
   places_ascend(whole, other.who, one.who)
 }
@@ -102,8 +103,6 @@ proof fn next_upgrades_match(whole: Ladder, seen: Ladder, at: Size) {
     ranks_match(whole.call, seen.call, whole.rungs[i].upgrade, next, seen.rungs[i].upgrade, moved)
   }
 
-  prove at < seen.rungs.size
-
   // The same goes for the other ladder's next upgrade, so neither ranks before the other.
   spec rival = seen.rungs[at].upgrade
   prove rank(seen.call, rival) <= rank(seen.call, moved)
@@ -112,8 +111,9 @@ proof fn next_upgrades_match(whole: Ladder, seen: Ladder, at: Size) {
   } by {
     spec original = Upgrade { who, quality: rival.quality }
     prove is_useful(whole.call, original)
-    prove every i in 0..at { whole.rungs[i].upgrade != original }
     prove rank(whole.call, next) <= rank(whole.call, original)
+
+    // Each ranks no later than the other, so they're the same upgrade.
     ranks_match(whole.call, seen.call, original, next, rival, moved)
   }
 }

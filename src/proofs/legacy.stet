@@ -13,7 +13,4 @@ proof fn first_people_fit(call: Call, selection: Selection, share: Int, count: S
 proof fn there_is_one_best(person: Person, share: Int, one: Quality, other: Quality) {
   require is_best_within(person, share, one), is_best_within(person, share, other)
   claim one == other
-
-  spec least = min(one, other)
-  if one != other { prove (least < one) == (person.levels[least].kbps <= share) }
 }
