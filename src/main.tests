@@ -652,6 +652,64 @@ test "a repeated field is refused" with scenarios {
   })
 }
 
+// A call in which the third person has this tile.
+fn call_with_tile(tile: Str) -> Text {
+  levels =
+    `[{"height": 180, "kbps": 150}, {"height": 360, "kbps": 500}, {"height": 720, "kbps": 1500}]`
+  people = [
+    `{"name": "Ann", "tile": {"height": 180}, "levels": ` + levels + "}",
+    `{"name": "Bo", "tile": "hidden", "levels": []}`,
+    `{"name": "Cy", "tile": ` + tile + `, "levels": ` + levels + "}",
+  ]
+
+  `{"audio_kbps": 128, "people": [` + people.join(", ") + "]}"
+}
+
+const wrong_shape: Str =
+  `"people[2].tile": must be "hidden" or like {"height": 360}, with no other field`
+
+fn check_refused(source: Str, message: Str) {
+  with_tool(() => {
+    write_file("call", source)
+    for command in [
+      "pick call 1000",
+      "ladder call",
+      "compare call",
+      "compare call --brief",
+      "needs call",
+    ] {
+      expect run_command(command) == refused("call: {message}")
+    }
+  })
+}
+
+test "a tile of the wrong shape is refused with what to write" with scenarios {
+  tile = each(
+    `{"height": 180, "width": 320}`,
+    `{"width": 320, "height": 180}`,
+    `{"hidden": true}`,
+    "180",
+    "null",
+    `{}`,
+    `"height"`,
+  )
+
+  check_refused(call_with_tile(tile), wrong_shape)
+}
+
+test "a tile's repeated height appears twice" with scenarios {
+  check_refused(
+    call_with_tile(`{"height": 180, "height": 360}`),
+    `"people[2].tile.height": appears twice`,
+  )
+}
+
+test "a missing tile, and a lone height that's bad, have messages of their own" with scenarios {
+  check_refused(call_with_tile("0").replace(`"tile": 0, `, ""), `"people[2].tile": is needed`)
+  check_refused(call_with_tile(`{"height": 0}`), `"people[2].tile.height": must be at least 1`)
+  check_refused(call_with_tile(`{"height": null}`), `"people[2].tile.height": is null`)
+}
+
 test "two people may have one name, and every command makes it safe to print" with scenarios {
   twin = camera("A\u{1b}\n", :listener, :height(180))
   command = each("ladder call", "pick call 0", "compare call")
