@@ -710,6 +710,79 @@ test "a missing tile, and a lone height that's bad, have messages of their own" 
   check_refused(call_with_tile(`{"height": null}`), `"people[2].tile.height": is null`)
 }
 
+table TileField  | name_json: Str {
+  height         | `"height"`
+  escaped_height | `"h\u0065ight"`
+  width          | `"width"`
+  hidden         | `"hidden"`
+  half_a_pair    | `"\ud800"`
+}
+
+table TileValue | source: Str        | fault_as_height: Str {
+  number        | "360"              | ""
+  zero          | "0"                | "must be at least 1"
+  null          | "null"             | "is null"
+  hidden        | `"hidden"`         | "must be a whole number"
+  height        | `"height"`         | "must be a whole number"
+  half_a_pair   | `"\ud800"`         | "must be a whole number"
+  list          | `[{"height": 1}]`  | "must be a whole number"
+  repeats       | `{"a": 1, "a": 1}` | "must be a whole number"
+}
+
+type TileFields = List<(TileField, TileValue)> where it.size <= 3
+type DrawnTile = bare(TileValue) | object(TileFields)
+
+fn tile_json(tile: DrawnTile) -> Text {
+  match tile {
+    :bare(value) => value.source
+    :object(fields) =>
+      `{` + fields.map(((field, value)) => "{field.name_json}: {value.source}").join(", ") + `}`
+  }
+}
+
+// What has to be said of the tile of people[who], or none if it's fine.
+fn due_message(tile: DrawnTile, who: Int) -> Text? {
+  if tile == :bare(:hidden) { return none }
+  if tile is :object(fields)
+      and fields.first() is some((_, value))
+      and fields.all(((field, _)) => field is :height | :escaped_height) {
+    if value == :number and fields.size == 1 { return none }
+    fault = if value == :number { "appears twice" } else { value.fault_as_height }
+    return "\"people[{who}].tile.height\": {fault}"
+  }
+
+  wrong_shape.replace("[2]", "[{who}]")
+}
+
+test "any tile is either accepted, or refused with the message that fits it" (
+  good_people: u8,
+  tiles: [DrawnTile; 2],
+) with scenarios {
+  first = Int(good_people % 12)
+  written: List<Text> = List.filled(first, `"hidden"`) + tiles.map(tile => tile_json(tile))
+  people = written.map(tile => `{"name": "A", "levels": [], "tile": ` + tile + "}")
+  expected = due_message(tiles[0], first) else due_message(tiles[1], first + 1)
+  with_tool(() => {
+    write_file("call", `{"people": [` + people.join(",\n") + `], "audio_kbps": 0}`)
+    expect run_command("needs call")
+      == if expected is some(message) {
+        refused("call: {message}")
+      } else {
+        printed("Nobody has a need.")
+      }
+  })
+}
+
+test "a file with a bad tile and another fault is refused for the first of them" with scenarios {
+  bad = call_with_tile("180")
+  check_refused(bad.replace("128", "-1"), `"audio_kbps": must be 0 to 4294967295`)
+  check_refused(bad.replace(`"Cy"`, `"Cy", "name": "Cy"`), `"people[2].name": appears twice`)
+  check_refused(call_with_tile(`"hidden", "tile": 180`), `"people[2].tile": appears twice`)
+  check_refused(call_with_tile(`180, "tile": "hidden"`), wrong_shape)
+  check_refused(call_with_tile(`180, "role": "host"`), wrong_shape)
+  check_refused(bad.replace("}]}]}", `}]}, 7], "people": []}`), wrong_shape)
+}
+
 test "two people may have one name, and every command makes it safe to print" with scenarios {
   twin = camera("A\u{1b}\n", :listener, :height(180))
   command = each("ladder call", "pick call 0", "compare call")
