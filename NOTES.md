@@ -48,6 +48,9 @@
   characters in them print as U+FFFD.
 - A call file with an unknown or repeated field is refused. So is a `needs_height` of `null`, or a
   bad one on someone who's hidden or sends no levels.
+- A tile that's neither `"hidden"` nor an object whose only field is `height` is told that it `must be
+  "hidden" or like {"height": 360}, with no other field`, whatever the order of its fields. A repeated
+  `height` `appears twice`, unless the first has a bad value, which is then reported, as for `kbps`.
 - Without `--brief`, `compare` starts a new range wherever either selection changes, even if the verdict
   doesn't. With it, ranges that touch and have the same verdict are one, whoever is affected in each.
 - "And up" means up to 4,294,967,295 kbps. `compare` exits with 0 whether or not the selections differ.

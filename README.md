@@ -80,6 +80,9 @@ up to 4,294,967,295, since the C function counts in 32 bits. A height or a level
 | `people[].needs_height` | Optional. The height that their video needs, in pixels |
 | `people[].levels` | What they send, as `{"height": 180, "kbps": 150}`. Each needs more kbps than the one before, and at least its height |
 
+A tile of any other shape is refused with a message that names it, as in `people[2].tile`, and shows
+what to write.
+
 Take the least of a person's `needs_height`, their tile's height and their tallest level's height.
 Their *needed level* is the first that's at least that tall, and their need is *met* when they get
 that level or a later one. Someone who's hidden, or sends no levels, has no need.

@@ -3,9 +3,9 @@
 // Reads a description of a video call, and says what video its viewer gets.
 import cli
 import io
-import json
 import system
 import ./call { Call, Kbps }
+import ./call_file
 import ./ladder { Ladder }
 import ./legacy
 import ./needs
@@ -31,7 +31,7 @@ type BadCall { message: Text }
 
 fn read_call(file: cli.File) -> Call {
   source = io.read(file.path()) catch e { fail BadCall { message: "{e}" } }
-  json.decode_strict<Call>(source) catch e { fail BadCall { message: "{file}: {e}" } }
+  call_file.decode(source) catch e { fail BadCall { message: "{file}: {e}" } }
 }
 
 fn print(text: Str) { io.with_stdout(add => add(text)) }

@@ -1,4 +1,5 @@
 // These tests run the real main on a simulated machine.
+import json
 import server/scenarios { CommandResult, run_command, start_command, write_file }
 import ./call { Level, Person }
 import ./model
@@ -704,6 +705,16 @@ test "a tile's repeated height appears twice" with scenarios {
   )
 }
 
+test "a tile gets the same message if its names are written with escapes" with scenarios {
+  name = each("people", "tile", "height")
+  escaped = name.replace("e", `\u0065`)
+  check_refused(call_with_tile(`{"height": 1, "width": 1}`).replace(name, escaped), wrong_shape)
+  check_refused(
+    call_with_tile(`{"height": 1, "height": 1}`).replace(name, escaped),
+    `"people[2].tile.height": appears twice`,
+  )
+}
+
 test "a missing tile, and a lone height that's bad, have messages of their own" with scenarios {
   check_refused(call_with_tile("0").replace(`"tile": 0, `, ""), `"people[2].tile": is needed`)
   check_refused(call_with_tile(`{"height": 0}`), `"people[2].tile.height": must be at least 1`)
@@ -744,11 +755,16 @@ fn tile_json(tile: DrawnTile) -> Text {
 fn due_message(tile: DrawnTile, who: Int) -> Text? {
   if tile == :bare(:hidden) { return none }
   if tile is :object(fields)
-      and fields.first() is some((_, value))
+      and fields.first() is some((name, value))
       and fields.all(((field, _)) => field is :height | :escaped_height) {
-    if value == :number and fields.size == 1 { return none }
-    fault = if value == :number { "appears twice" } else { value.fault_as_height }
-    return "\"people[{who}].tile.height\": {fault}"
+    if value == :number {
+      if fields.size == 1 { return none }
+      return "\"people[{who}].tile.height\": appears twice"
+    }
+
+    // The library's own messages show a name with its escapes.
+    shown = if name == :height { "height" } else { `h\x5cu0065ight` }
+    return "\"people[{who}].tile.{shown}\": {value.fault_as_height}"
   }
 
   wrong_shape.replace("[2]", "[{who}]")
