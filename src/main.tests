@@ -258,6 +258,32 @@ test "each form counts the ranges that it prints" with scenarios {
   })
 }
 
+test "compare counts a thousand ranges in plain digits" with scenarios {
+  levels =
+    List.filled_by(1001, at => Level { height: if at == 0 { 180 } else { 360 }, kbps: 150 + at })
+  sample = Call { audio_kbps: 0, people: [Person { name: "A", tile: :height(180), levels }] }
+  var expected = ""
+  for kbps in 151..=1150 {
+    speeds = if kbps == 1150 { "1150 kbps and up" } else { "{kbps} kbps" }
+    expected.add("{speeds}: the old formula sends more than a tile can show\n")
+    expected.add("  A  old: 360p at {kbps}  ladder: 180p at 150\n")
+  }
+
+  expected.add("The selections differ in 1000 ranges, and the old formula chooses poorly in 1000.")
+  with_tool(() => {
+    write_file("call", json.encode(sample))
+    expect run_command("compare call") == printed(expected)
+  })
+}
+
+test "compare --brief counts a thousand ranges in plain digits" with scenarios {
+  // The selections agree whenever the ladder has raised both twins, so no ranges are joined.
+  twin = samples.staircase("A", :height(1000), 1000)
+  expect output_for(Call { audio_kbps: 0, people: [twin, twin] }, "compare call --brief").ends_with(
+    "\nThe selections differ in 1000 ranges, and the old formula chooses poorly in 1000.\n"
+  )
+}
+
 test "compare --brief names a range of one speed by that speed" with scenarios {
   expected = """
     0 kbps: the old formula sends more than is left after audio
