@@ -54,5 +54,6 @@
 - Without `--brief`, `compare` starts a new range wherever either selection changes, even if the verdict
   doesn't. With it, ranges that touch and have the same verdict are one, whoever is affected in each.
 - "And up" means up to 4,294,967,295 kbps. `compare` exits with 0 whether or not the selections differ.
+- Every number on standard output is in plain digits, including both counts in `compare`'s last line.
 - `needs` exits with 0 whether or not the needs can be met.
 - `ladder` lists an upgrade even if it needs more than 4,294,967,295 kbps, so that no speed reaches it.

@@ -171,7 +171,7 @@ fn difference_text(call: Call, difference: Difference) -> Text {
 // Takes the verdict of each range that was printed.
 fn summary_text(verdicts: [Verdict]) -> Text {
   if verdicts.is_empty() { return "The selections are the same at every speed.\n" }
-  ranges = verdicts.size.with_noun("range", "ranges")
+  ranges = if verdicts.size == 1 { "1 range" } else { "{verdicts.size} ranges" }
   poor = verdicts.count(verdict => verdict != :does_better)
   "The selections differ in {ranges}, and the old formula chooses poorly in {poor}.\n"
 }
