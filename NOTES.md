@@ -1,12 +1,7 @@
 # Notes
 
 ## Open questions
-- Should `compare --brief` join two ranges with the same verdict across speeds at which the selections
-  agree? Its ticket joins all that "follow one another", but that would break rule 6, so for now they
-  stay apart. Take no audio and two 360p tiles, each sent 180p at 150 and 360p at 500. The old formula
-  gives someone less from 150 to 299 kbps and from 650 to 999. One range of "150 to 999" would blame
-  it for 300 to 649, where it chooses just as the ladder does. None of the ticket's examples has such
-  a gap. Joining them would need an exception to rule 6.
+None.
 
 ## Rules that must always hold
 1. My video never takes more than the bandwidth that's left after audio. If audio takes it all, I
@@ -53,6 +48,7 @@
   `height` `appears twice`, unless the first has a bad value, which is then reported, as for `kbps`.
 - Without `--brief`, `compare` starts a new range wherever either selection changes, even if the verdict
   doesn't. With it, ranges that touch and have the same verdict are one, whoever is affected in each.
+  Ranges with a gap between them stay apart.
 - "And up" means up to 4,294,967,295 kbps. `compare` exits with 0 whether or not the selections differ.
 - Every number on standard output is in plain digits, including both counts in `compare`'s last line.
 - `needs` exits with 0 whether or not the needs can be met.

@@ -318,6 +318,24 @@ test "compare --brief doesn't cover speeds at which the selections agree" with s
   check_brief(Call { audio_kbps: 0, people: [twin, twin] }, expected)
 }
 
+test "compare --brief keeps a gap between ranges of one verdict among others" with scenarios {
+  people: List<Person> = [
+    camera("Slides", :screen, :height(720)),
+    camera("Ann", :listener, :height(180)),
+  ]
+  expected = """
+    0 to 31 kbps: the old formula sends more than is left after audio
+    182 to 331 kbps: the old formula gives someone less than the ladder does
+    682 to 1031 kbps: the old formula gives someone less than the ladder does
+    1032 to 1681 kbps: the old formula sends more than a tile can show
+    1682 to 3031 kbps: the old formula gives someone less than the ladder does
+    3032 kbps and up: the old formula sends more than a tile can show
+    The selections differ in 6 ranges, and the old formula chooses poorly in 6.
+    """
+
+  check_brief(Call { audio_kbps: 32, people }, expected)
+}
+
 test "the other commands refuse --brief" with scenarios {
   command = each("needs lecture.json", "ladder lecture.json", "pick lecture.json 500")
   with_tool(() => {
