@@ -60,12 +60,30 @@ counts the ranges as they're printed.
 A bad argument or call file exits with 2, and lost output with 3. If the reader closes the pipe
 early, as `head` may, the exit code is 141.
 
-The output of `compare` grows with the square of the number of visible people. If all their rates
-differ, 49 people take under 0.1 s, 1,000 take 7 s, and 3,000 take 36 s and 400 MB. Hidden people
-cost little more than reading them does. `--brief` makes the
-same search, so it takes about as long. `needs` asks the C function about only some of the same speeds.
-Its time grows with the number of different needed rates times the visible people: if everyone needs
-a different one, 1,000 people take 0.2 s and 10,000 take 16 s.
+The time, memory and output of `compare` grow with the number of visible people times the number of
+their levels in all. `--brief` makes the same search, so it takes about as long and as much memory.
+Hidden people cost little more than reading them does. These calls had tiles of 720, and were measured
+on four cores, where the longer times varied by half or more:
+
+| Visible | Levels each | Their rates | Hidden | Time | Memory |
+|-:|-:|-|-|-:|-:|
+| 49 | 9 | the same for all | none | 0.03 s | 4 MB |
+| 49 | 9 | the same for all | 99,951 with no levels | 0.04 s | 18 MB |
+| 49 | 9 | the same for all | 99,951 with 9 levels | 0.1 s | 73 MB |
+| 1,000 | 3 | up to a fifth above 150, 500 and 1500 | none | 2 s | 70 MB |
+| 3,000 | 3 | up to a fifth above 150, 500 and 1500 | none | 14 s | 470 MB |
+| 49 | 3 | all different | none | 0.1 s | 4 MB |
+| 1,000 | 3 | all different | none | 5 s | 115 MB |
+| 3,000 | 3 | all different | none | 50 s | 870 MB |
+| 1,000 | 9 | all different | none | 12 s | 345 MB |
+
+The memory includes the file, which is read whole. The third call's is 33 MB. Indented by four spaces,
+it's 106 MB, and `compare` takes 145 MB.
+
+`needs` asks the C function about only some of the same speeds. Its time grows with the number of
+different needed rates times the number of visible people. If everyone sends three levels and needs a
+different rate, 1,000 people take 0.1 s and 4 MB, and 10,000 take 12 s and 10 MB. With 99,000 hidden
+people who send nine levels, the 1,000 take 0.2 s and 77 MB.
 
 ## The call file
 It describes the call as one viewer sees it, as the two calls in examples/ do. Speeds are whole kbps,
@@ -166,4 +184,4 @@ gave hidden people video or a share. If you change the C formula, change the des
   for 100,000.
 - That each command runs to its end, and that `compare` and `needs` ask the C function about the
   speeds named above.
-- Reading the file and the arguments, and the other exit codes.
+- Reading the file and the arguments, the messages for a bad file, and the other exit codes.
