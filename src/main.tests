@@ -17,6 +17,36 @@ fn with_tool(scene: fn()) {
   })
 }
 
+// Runs a command in a folder that has the example calls, and `source` in a file named "call".
+fn run_on_text(source: Str, command: Str) -> CommandResult {
+  var outcome = CommandResult {}
+  with_tool(() => {
+    write_file("call", source)
+    outcome = run_command(command)
+  })
+
+  outcome
+}
+
+fn run_on(sample: Call, command: Str) -> CommandResult { run_on_text(json.encode(sample), command) }
+
+// Runs a command that needs no call but the examples.
+fn run_tool(command: Str) -> CommandResult { run_on_text("", command) }
+
+// What's printed by a command that has to succeed.
+fn output_of(sample: Call, command: Str) -> Text {
+  outcome = run_on(sample, command)
+  expect outcome.exit_code == 0 and outcome.stderr == ""
+  outcome.stdout
+}
+
+// The same, with each run of spaces squeezed to one, so that the widths of columns don't matter.
+fn squeezed_output(sample: Call, command: Str) -> Text {
+  var output = output_of(sample, command)
+  while output.contains("  ") { output = output.replace("  ", " ") }
+  output
+}
+
 fn printed(text: Str) -> CommandResult { CommandResult { stdout: "{text}\n" } }
 
 fn refused(text: Str) -> CommandResult {
@@ -33,9 +63,7 @@ test "ladder lists each upgrade with the speed that it needs" with scenarios {
          2778  Bo      speaker   360p at 500
     """
 
-  with_tool(() => {
-    expect run_command("ladder standup.json") == printed(expected)
-  })
+  expect run_tool("ladder standup.json") == printed(expected)
 }
 
 test "ladder meets the needs before the other listeners are seen" with scenarios {
@@ -54,9 +82,7 @@ test "ladder meets the needs before the other listeners are seen" with scenarios
          4778  Di      listener  360p at 500
     """
 
-  with_tool(() => {
-    expect run_command("ladder lecture.json") == printed(expected)
-  })
+  expect run_tool("ladder lecture.json") == printed(expected)
 }
 
 test "pick shows what each person gets" with scenarios {
@@ -68,9 +94,7 @@ test "pick shows what each person gets" with scenarios {
     Video takes 2300 of the 2372 kbps left after audio.
     """
 
-  with_tool(() => {
-    expect run_command("pick standup.json 2500") == printed(expected)
-  })
+  expect run_tool("pick standup.json 2500") == printed(expected)
 }
 
 test "pick shows a need that's unmet, and not one that's met" with scenarios {
@@ -83,10 +107,8 @@ test "pick shows a need that's unmet, and not one that's met" with scenarios {
     Video takes 1100 of the 1449 kbps left after audio.
     """
 
-  with_tool(() => {
-    expect run_command("pick lecture.json 1577") == printed(expected)
-    expect not run_command("pick lecture.json 1578").stdout.contains("needs")
-  })
+  expect run_tool("pick lecture.json 1577") == printed(expected)
+  expect not run_tool("pick lecture.json 1578").stdout.contains("needs")
 }
 
 test "pick lines up the needs, and ends no line in spaces" with scenarios {
@@ -99,16 +121,12 @@ test "pick lines up the needs, and ends no line in spaces" with scenarios {
     Video takes 200 of the 200 kbps left after audio.
     """
 
-  with_tool(() => {
-    expect run_command("pick lecture.json 328") == printed(expected)
-  })
+  expect run_tool("pick lecture.json 328") == printed(expected)
 }
 
 test "compare lists each range, and who differs in it" with scenarios {
-  with_tool(() => {
-    expect run_command("compare standup.json")
-      == CommandResult { stdout: standup_comparison.utf8_lossy() }
-  })
+  expect run_tool("compare standup.json")
+    == CommandResult { stdout: standup_comparison.utf8_lossy() }
 }
 
 test "compare names a range of one speed by that speed" with scenarios {
@@ -119,17 +137,14 @@ test "compare names a range of one speed by that speed" with scenarios {
     The selections differ in 1 range, and the old formula chooses poorly in 1.
     """
 
-  with_tool(() => {
-    write_file("one", `{"audio_kbps": 1, "people": [` + person + "]}")
-    expect run_command("compare one") == printed(expected)
-  })
+  source = `{"audio_kbps": 1, "people": [` + person + "]}"
+  expect run_on_text(source, "compare call") == printed(expected)
 }
 
 test "compare says so if nothing differs" with scenarios {
-  with_tool(() => {
-    write_file("empty", `{"audio_kbps": 64, "people": []}`)
-    expect run_command("compare empty") == printed("The selections are the same at every speed.")
-  })
+  source = `{"audio_kbps": 64, "people": []}`
+  expect run_on_text(source, "compare call")
+    == printed("The selections are the same at every speed.")
 }
 
 test "compare leaves no trace of hidden people, and counts one who sends nothing" with scenarios {
@@ -165,10 +180,8 @@ test "compare leaves no trace of hidden people, and counts one who sends nothing
     The selections differ in 7 ranges, and the old formula chooses poorly in 6.
     """
 
-  with_tool(() => {
-    write_file("call", json.encode(Call { audio_kbps: 64, people }))
-    expect run_command("compare call") == printed(expected)
-  })
+  sample = Call { audio_kbps: 64, people }
+  expect run_on(sample, "compare call") == printed(expected)
 }
 
 test "compare --brief prints a line for each run of one verdict" with scenarios {
@@ -181,9 +194,7 @@ test "compare --brief prints a line for each run of one verdict" with scenarios 
     The selections differ in 5 ranges, and the old formula chooses poorly in 4.
     """
 
-  with_tool(() => {
-    expect run_command("compare standup.json --brief") == printed(expected)
-  })
+  expect run_tool("compare standup.json --brief") == printed(expected)
 }
 
 test "--brief may come before the file" with scenarios {
@@ -197,16 +208,7 @@ test "--brief may come before the file" with scenarios {
     The selections differ in 6 ranges, and the old formula chooses poorly in 5.
     """
 
-  with_tool(() => {
-    expect run_command("compare --brief lecture.json") == printed(expected)
-  })
-}
-
-fn check_brief(sample: Call, expected: Str) {
-  with_tool(() => {
-    write_file("call", json.encode(sample))
-    expect run_command("compare call --brief") == printed(expected)
-  })
+  expect run_tool("compare --brief lecture.json") == printed(expected)
 }
 
 test "compare --brief shortens slides, a speaker and 24 thumbnails to six lines" with scenarios {
@@ -232,8 +234,8 @@ test "compare --brief shortens slides, a speaker and 24 thumbnails to six lines"
 
   thumbnails = List.filled_by(24, who => camera("P{who}", :listener, :height(180)))
   sample = Call { audio_kbps: 128, people: presenters + thumbnails }
-  expect output_for(sample, "compare call").lines().size == 422
-  check_brief(sample, expected)
+  expect squeezed_output(sample, "compare call").lines().size == 422
+  expect run_on(sample, "compare call --brief") == printed(expected)
 }
 
 test "each form counts the ranges that it prints" with scenarios {
@@ -251,11 +253,8 @@ test "each form counts the ranges that it prints" with scenarios {
     """
 
   sample = Call { audio_kbps: 0, people: [camera("Ann", :listener, :height(180))] }
-  with_tool(() => {
-    write_file("call", json.encode(sample))
-    expect run_command("compare call") == printed(full)
-    expect run_command("compare call --brief") == printed(brief)
-  })
+  expect run_on(sample, "compare call") == printed(full)
+  expect run_on(sample, "compare call --brief") == printed(brief)
 }
 
 test "compare counts a thousand ranges in plain digits" with scenarios {
@@ -270,16 +269,13 @@ test "compare counts a thousand ranges in plain digits" with scenarios {
   }
 
   expected.add("The selections differ in 1000 ranges, and the old formula chooses poorly in 1000.")
-  with_tool(() => {
-    write_file("call", json.encode(sample))
-    expect run_command("compare call") == printed(expected)
-  })
+  expect run_on(sample, "compare call") == printed(expected)
 }
 
 test "compare --brief counts a thousand ranges in plain digits" with scenarios {
   // The selections agree whenever the ladder has raised both twins, so no ranges are joined.
   twin = samples.staircase("A", :height(1000), 1000)
-  expect output_for(Call { audio_kbps: 0, people: [twin, twin] }, "compare call --brief").ends_with(
+  expect output_of(Call { audio_kbps: 0, people: [twin, twin] }, "compare call --brief").ends_with(
     "\nThe selections differ in 1000 ranges, and the old formula chooses poorly in 1000.\n"
   )
 }
@@ -290,12 +286,14 @@ test "compare --brief names a range of one speed by that speed" with scenarios {
     The selections differ in 1 range, and the old formula chooses poorly in 1.
     """
 
-  check_brief(Call { audio_kbps: 1, people: [camera("Ann", :listener, :height(720))] }, expected)
+  sample = Call { audio_kbps: 1, people: [camera("Ann", :listener, :height(720))] }
+  expect run_on(sample, "compare call --brief") == printed(expected)
 }
 
 test "compare --brief says so if nothing differs" with scenarios {
   sample = Call { audio_kbps: 64, people: [camera("Di", :listener, :hidden)] }
-  check_brief(sample, "The selections are the same at every speed.")
+  expect run_on(sample, "compare call --brief")
+    == printed("The selections are the same at every speed.")
 }
 
 test "compare --brief finds no difference if everyone is hidden" with scenarios {
@@ -303,7 +301,8 @@ test "compare --brief finds no difference if everyone is hidden" with scenarios 
     camera("Ann", :speaker, :hidden),
     Person { name: "Bo", tile: :hidden, levels: [] },
   ]
-  check_brief(Call { audio_kbps: 128, people }, "The selections are the same at every speed.")
+  expect run_on(Call { audio_kbps: 128, people }, "compare call --brief")
+    == printed("The selections are the same at every speed.")
 }
 
 test "compare --brief doesn't cover speeds at which the selections agree" with scenarios {
@@ -315,7 +314,8 @@ test "compare --brief doesn't cover speeds at which the selections agree" with s
     The selections differ in 2 ranges, and the old formula chooses poorly in 2.
     """
 
-  check_brief(Call { audio_kbps: 0, people: [twin, twin] }, expected)
+  expect run_on(Call { audio_kbps: 0, people: [twin, twin] }, "compare call --brief")
+    == printed(expected)
 }
 
 test "compare --brief keeps a gap between ranges of one verdict among others" with scenarios {
@@ -333,14 +333,12 @@ test "compare --brief keeps a gap between ranges of one verdict among others" wi
     The selections differ in 6 ranges, and the old formula chooses poorly in 6.
     """
 
-  check_brief(Call { audio_kbps: 32, people }, expected)
+  expect run_on(Call { audio_kbps: 32, people }, "compare call --brief") == printed(expected)
 }
 
 test "the other commands refuse --brief" with scenarios {
   command = each("needs lecture.json", "ladder lecture.json", "pick lecture.json 500")
-  with_tool(() => {
-    expect run_command("{command} --brief") == refused("unknown option --brief (see --help)")
-  })
+  expect run_tool("{command} --brief") == refused("unknown option --brief (see --help)")
 }
 
 test "needs lists the speed from which each need is met" with scenarios {
@@ -350,16 +348,7 @@ test "needs lists the speed from which each need is met" with scenarios {
     Slides  720p at 800         1228      4128
     """
 
-  with_tool(() => {
-    expect run_command("needs lecture.json") == printed(expected)
-  })
-}
-
-fn check_needs(sample: Call, expected: Str) {
-  with_tool(() => {
-    write_file("call", json.encode(sample))
-    expect run_command("needs call") == printed(expected)
-  })
+  expect run_tool("needs lecture.json") == printed(expected)
 }
 
 test "needs shows the needed level, and leaves out those who can't be seen" with scenarios {
@@ -384,7 +373,7 @@ test "needs shows the needed level, and leaves out those who can't be seen" with
     Low     180p at 150          300       650
     """
 
-  check_needs(Call { audio_kbps: 50, people }, expected)
+  expect run_on(Call { audio_kbps: 50, people }, "needs call") == printed(expected)
 }
 
 test "needs says never if the highest speed isn't enough" with scenarios {
@@ -402,7 +391,7 @@ test "needs says never if the highest speed isn't enough" with scenarios {
     B       720p at 2000000000        never  4000000010
     """
 
-  check_needs(Call { audio_kbps: 10, people }, expected)
+  expect run_on(Call { audio_kbps: 10, people }, "needs call") == printed(expected)
 }
 
 test "needs says so if nobody has one" with scenarios {
@@ -411,28 +400,14 @@ test "needs says so if nobody has one" with scenarios {
     needing(360, camera("Gone", :listener, :hidden)),
   ]
 
-  check_needs(Call { audio_kbps: 64, people }, "Nobody has a need.")
-  check_needs(Call { audio_kbps: 64, people: [] }, "Nobody has a need.")
+  expect run_on(Call { audio_kbps: 64, people }, "needs call") == printed("Nobody has a need.")
+  expect run_on(Call { audio_kbps: 64, people: [] }, "needs call") == printed("Nobody has a need.")
 }
 
 test "needs makes a name safe to print" with scenarios {
   odd = needing(1, camera("A\u{1b}\n", :listener, :height(180)))
-  expect output_for(Call { audio_kbps: 0, people: [odd] }, "needs call").lines()[1..]
+  expect squeezed_output(Call { audio_kbps: 0, people: [odd] }, "needs call").lines()[1..]
     == ["A\u{fffd}\u{fffd} 180p at 150 150 150"]
-}
-
-// Runs a command that has to succeed, and returns what it prints with one space between columns.
-fn output_for(sample: Call, command: Str) -> Text {
-  var output = ""
-  with_tool(() => {
-    write_file("call", json.encode(sample))
-    outcome = run_command(command)
-    expect outcome.exit_code == 0 and outcome.stderr == ""
-    output = outcome.stdout
-  })
-
-  while output.contains("  ") { output = output.replace("  ", " ") }
-  output
 }
 
 test "compare prints what the model finds by trying every speed" (
@@ -442,7 +417,7 @@ test "compare prints what the model finds by trying every speed" (
 ) with scenarios {
   // In these calls, nothing changes above 8 + 8 * 18 kbps.
   sample = samples.sketched(audio_kbps % 8, sketches[size % 8..])
-  expect output_for(sample, "compare call") == model.comparison(sample, 8 + 8 * 18)
+  expect squeezed_output(sample, "compare call") == model.comparison(sample, 8 + 8 * 18)
 }
 
 test "compare prints what the model finds when people have needs" (
@@ -451,7 +426,7 @@ test "compare prints what the model finds when people have needs" (
   heights: [Small?; 5],
 ) with scenarios {
   sample = samples.with_needs(samples.sketched(audio_kbps % 8, sketches), heights)
-  expect output_for(sample, "compare call") == model.comparison(sample, 8 + 5 * 18)
+  expect squeezed_output(sample, "compare call") == model.comparison(sample, 8 + 5 * 18)
 }
 
 test "compare --brief prints what the model finds by trying every speed" (
@@ -462,20 +437,14 @@ test "compare --brief prints what the model finds by trying every speed" (
 ) with scenarios {
   first = size % 5
   sample = samples.with_needs(samples.sketched(audio_kbps % 8, sketches[first..]), heights[first..])
-  expect output_for(sample, "compare call --brief") == model.brief_comparison(sample, 8 + 5 * 18)
+  expect squeezed_output(sample, "compare call --brief")
+    == model.brief_comparison(sample, 8 + 5 * 18)
 }
 
 // What a command prints, and every question that it puts to the C function.
 fn output_and_questions(sample: Call, command: Str) -> (Text, List<(u32, List<legacy.Stream>)>) {
   earlier = legacy.Legacy.divide.calls.size
-  var output = ""
-  with_tool(() => {
-    write_file("call", json.encode(sample))
-    outcome = run_command(command)
-    expect outcome.exit_code == 0 and outcome.stderr == ""
-    output = outcome.stdout
-  })
-
+  output = output_of(sample, command)
   asked = legacy.Legacy.divide.calls[earlier..]
   (output, asked.map(question => (question.args.bandwidth_kbps, copy question.args.streams)))
 }
@@ -506,7 +475,7 @@ test "hidden people change neither what's printed nor what the C function is ask
 test "pick prints what the model chooses" (audio_kbps: u8, sketches: [Sketch; 8], kbps: u8)
     with scenarios {
   sample = samples.sketched(audio_kbps % 8, sketches)
-  expect output_for(sample, "pick call {kbps % 64}") == model.picked(sample, kbps % 64)
+  expect squeezed_output(sample, "pick call {kbps % 64}") == model.picked(sample, kbps % 64)
 }
 
 test "pick prints what the model chooses when people have needs" (
@@ -516,7 +485,7 @@ test "pick prints what the model chooses when people have needs" (
   kbps: u8,
 ) with scenarios {
   sample = samples.with_needs(samples.sketched(audio_kbps % 8, sketches), heights)
-  expect output_for(sample, "pick call {kbps % 64}") == model.picked(sample, kbps % 64)
+  expect squeezed_output(sample, "pick call {kbps % 64}") == model.picked(sample, kbps % 64)
 }
 
 test "ladder prints each speed at which the model's choice changes" (
@@ -524,7 +493,7 @@ test "ladder prints each speed at which the model's choice changes" (
   sketches: [Sketch; 8],
 ) with scenarios {
   sample = samples.sketched(audio_kbps % 8, sketches)
-  expect output_for(sample, "ladder call") == model.upgrades(sample, 8 + 8 * 18)
+  expect squeezed_output(sample, "ladder call") == model.upgrades(sample, 8 + 8 * 18)
 }
 
 test "needs prints what the model finds by trying every speed" (
@@ -533,7 +502,7 @@ test "needs prints what the model finds by trying every speed" (
   heights: [Small?; 5],
 ) with scenarios {
   sample = samples.with_needs(samples.sketched(audio_kbps % 8, sketches), heights)
-  expect output_for(sample, "needs call") == model.needs_met(sample, 8 + 5 * 18)
+  expect squeezed_output(sample, "needs call") == model.needs_met(sample, 8 + 5 * 18)
 }
 
 test "every command matches the model when a need is among many levels" with scenarios {
@@ -543,11 +512,12 @@ test "every command matches the model when a need is among many levels" with sce
   ]
 
   sample = Call { audio_kbps: 3, people }
-  expect output_for(sample, "compare call") == model.comparison(sample, 3 + 2 * 24)
-  expect output_for(sample, "compare call --brief") == model.brief_comparison(sample, 3 + 2 * 24)
-  expect output_for(sample, "ladder call") == model.upgrades(sample, 3 + 2 * 24)
-  expect output_for(sample, "pick call 16") == model.picked(sample, 16)
-  expect output_for(sample, "needs call") == model.needs_met(sample, 3 + 2 * 24)
+  expect squeezed_output(sample, "compare call") == model.comparison(sample, 3 + 2 * 24)
+  expect squeezed_output(sample, "compare call --brief")
+    == model.brief_comparison(sample, 3 + 2 * 24)
+  expect squeezed_output(sample, "ladder call") == model.upgrades(sample, 3 + 2 * 24)
+  expect squeezed_output(sample, "pick call 16") == model.picked(sample, 16)
+  expect squeezed_output(sample, "needs call") == model.needs_met(sample, 3 + 2 * 24)
 }
 
 test "every command matches the model when people send many levels" with scenarios {
@@ -558,24 +528,25 @@ test "every command matches the model when people send many levels" with scenari
 
   // Nothing changes above 3 + 2 * 24 kbps.
   sample = Call { audio_kbps: 3, people }
-  expect output_for(sample, "compare call") == model.comparison(sample, 3 + 2 * 24)
-  expect output_for(sample, "compare call --brief") == model.brief_comparison(sample, 3 + 2 * 24)
-  expect output_for(sample, "ladder call") == model.upgrades(sample, 3 + 2 * 24)
-  expect output_for(sample, "pick call 30") == model.picked(sample, 30)
+  expect squeezed_output(sample, "compare call") == model.comparison(sample, 3 + 2 * 24)
+  expect squeezed_output(sample, "compare call --brief")
+    == model.brief_comparison(sample, 3 + 2 * 24)
+  expect squeezed_output(sample, "ladder call") == model.upgrades(sample, 3 + 2 * 24)
+  expect squeezed_output(sample, "pick call 30") == model.picked(sample, 30)
 }
 
 test "speeds at and past the 32-bit limit are printed exactly" with scenarios {
   giant = Person { name: "A", tile: :height(90), levels: [Level { height: 90, kbps: 4294967295 }] }
   sample = Call { audio_kbps: 0, people: [giant, Person { ..giant, name: "B" }] }
-  expect output_for(sample, "ladder call").lines()[1..]
+  expect squeezed_output(sample, "ladder call").lines()[1..]
     == ["4294967295 A listener 90p at 4294967295", "8589934590 B listener 90p at 4294967295"]
-  expect output_for(sample, "pick call 4294967295").lines() == [
+  expect squeezed_output(sample, "pick call 4294967295").lines() == [
     "A 90p at 4294967295",
     "B no video",
     "Video takes 4294967295 of the 4294967295 kbps left after audio.",
   ]
 
-  expect output_for(sample, "compare call").lines() == [
+  expect squeezed_output(sample, "compare call").lines() == [
     "4294967295 kbps: the old formula gives someone less than the ladder does",
     " A old: no video ladder: 90p at 4294967295",
     "The selections differ in 1 range, and the old formula chooses poorly in 1.",
@@ -584,8 +555,8 @@ test "speeds at and past the 32-bit limit are printed exactly" with scenarios {
 
 test "a range that ends just below the highest speed isn't \"and up\"" with scenarios {
   sample = Call { audio_kbps: 4294967295, people: [samples.staircase("A", :height(1), 1)] }
-  expect output_for(sample, "compare call").starts_with("1 to 4294967294 kbps: ")
-  expect output_for(sample, "compare call --brief").starts_with("1 to 4294967294 kbps: ")
+  expect squeezed_output(sample, "compare call").starts_with("1 to 4294967294 kbps: ")
+  expect squeezed_output(sample, "compare call --brief").starts_with("1 to 4294967294 kbps: ")
 }
 
 test "compare says where the old formula misses a need, and counts that as poor" with scenarios {
@@ -615,10 +586,8 @@ test "compare says where the old formula misses a need, and counts that as poor"
     The selections differ in 6 ranges, and the old formula chooses poorly in 5.
     """
 
-  with_tool(() => {
-    write_file("call", json.encode(Call { audio_kbps: 100, people }))
-    expect run_command("compare call") == printed(expected)
-  })
+  sample = Call { audio_kbps: 100, people }
+  expect run_on(sample, "compare call") == printed(expected)
 }
 
 test "a level that's too tall still does better, if the tile could use more" with scenarios {
@@ -634,7 +603,7 @@ test "a level that's too tall still does better, if the tile could use more" wit
     5150 to
     """
 
-  expect output_for(Call { audio_kbps: 0, people }, "compare call").contains(expected)
+  expect squeezed_output(Call { audio_kbps: 0, people }, "compare call").contains(expected)
 }
 
 test "a command's help is printed" with scenarios {
@@ -644,57 +613,45 @@ test "a command's help is printed" with scenarios {
       -h, --help
     """
 
-  with_tool(() => { expect run_command("pick --help") == printed(expected) })
+  expect run_tool("pick --help") == printed(expected)
 }
 
 test "the help lists needs" with scenarios {
-  with_tool(() => {
-    expect run_command("--help").stdout.contains("\n  needs CALL ")
-  })
+  expect run_tool("--help").stdout.contains("\n  needs CALL ")
 }
 
 test "the help mentions --brief" with scenarios {
-  with_tool(() => {
-    expect run_command("--help").stdout.contains("--brief")
-    expect run_command("compare --help").stdout.contains("\n  --brief ")
-  })
+  expect run_tool("--help").stdout.contains("--brief")
+  expect run_tool("compare --help").stdout.contains("\n  --brief ")
 }
 
 test "a speed that's out of range is refused" with scenarios {
   kbps = each("-1", "4294967296", "fast")
-  with_tool(() => {
-    outcome = run_command("pick standup.json {kbps}")
-    expect outcome.exit_code == 2 and outcome.stdout == ""
-  })
+  outcome = run_tool("pick standup.json {kbps}")
+  expect outcome.exit_code == 2 and outcome.stdout == ""
 }
 
 test "a call that can't be read is refused, with the reason" with scenarios {
-  with_tool(() => {
-    expect run_command("ladder x") == refused(`"x": no such file or folder`)
-    expect run_command("needs x") == refused(`"x": no such file or folder`)
-    expect run_command("compare x --brief") == refused(`"x": no such file or folder`)
-    write_file("typo", `{"audio_kbps": 0, "people": [], "peple": []}`)
-    expect run_command("ladder typo")
-      == refused("typo: line 1: peple isn't allowed here. Did you mean people?")
-  })
+  expect run_tool("ladder x") == refused(`"x": no such file or folder`)
+  expect run_tool("needs x") == refused(`"x": no such file or folder`)
+  expect run_tool("compare x --brief") == refused(`"x": no such file or folder`)
+  source = `{"audio_kbps": 0, "people": [], "peple": []}`
+  expect run_on_text(source, "ladder ./call")
+    == refused("./call: line 1: peple isn't allowed here. Did you mean people?")
 }
 
 test "a need of 0 is refused" with scenarios {
   levels =
     `[{"height": 180, "kbps": 150}, {"height": 360, "kbps": 500}, {"height": 720, "kbps": 1500}]`
   person = `{"name": "Ann", "tile": {"height": 180}, "needs_height": 0, "levels": ` + levels + "}"
-  with_tool(() => {
-    write_file("zero", `{"audio_kbps": 64, "people": [` + person + "]}")
-    expect run_command("pick zero 500")
-      == refused(`zero: "people[0].needs_height": must be at least 1`)
-  })
+  source = `{"audio_kbps": 64, "people": [` + person + "]}"
+  expect run_on_text(source, "pick call 500")
+    == refused(`call: "people[0].needs_height": must be at least 1`)
 }
 
 test "a repeated field is refused" with scenarios {
-  with_tool(() => {
-    write_file("twice", `{"audio_kbps": 0, "audio_kbps": 1, "people": []}`)
-    expect run_command("ladder twice") == refused(`twice: "audio_kbps": appears twice`)
-  })
+  source = `{"audio_kbps": 0, "audio_kbps": 1, "people": []}`
+  expect run_on_text(source, "ladder call") == refused(`call: "audio_kbps": appears twice`)
 }
 
 // A call in which the third person has this tile.
@@ -714,18 +671,15 @@ const wrong_shape: Str =
   `"people[2].tile": must be "hidden" or like {"height": 360}, with no other field`
 
 fn check_refused(source: Str, message: Str) {
-  with_tool(() => {
-    write_file("call", source)
-    for command in [
-      "pick call 1000",
-      "ladder call",
-      "compare call",
-      "compare call --brief",
-      "needs call",
-    ] {
-      expect run_command(command) == refused("call: {message}")
-    }
-  })
+  for command in [
+    "pick call 1000",
+    "ladder call",
+    "compare call",
+    "compare call --brief",
+    "needs call",
+  ] {
+    expect run_on_text(source, command) == refused("call: {message}")
+  }
 }
 
 test "a tile of the wrong shape is refused with what to write" with scenarios {
@@ -822,15 +776,13 @@ test "any tile is either accepted, or refused with the message that fits it" (
   written: List<Text> = List.filled(first, `"hidden"`) + tiles.map(tile => tile_json(tile))
   people = written.map(tile => `{"name": "A", "levels": [], "tile": ` + tile + "}")
   expected = due_message(tiles[0], first) else due_message(tiles[1], first + 1)
-  with_tool(() => {
-    write_file("call", `{"people": [` + people.join(",\n") + `], "audio_kbps": 0}`)
-    expect run_command("needs call")
-      == if expected is some(message) {
-        refused("call: {message}")
-      } else {
-        printed("Nobody has a need.")
-      }
-  })
+  source = `{"people": [` + people.join(",\n") + `], "audio_kbps": 0}`
+  expect run_on_text(source, "needs call")
+    == if expected is some(message) {
+      refused("call: {message}")
+    } else {
+      printed("Nobody has a need.")
+    }
 }
 
 test "a file with a bad tile and another fault is refused for the first of them" with scenarios {
@@ -846,7 +798,7 @@ test "a file with a bad tile and another fault is refused for the first of them"
 test "two people may have one name, and every command makes it safe to print" with scenarios {
   twin = camera("A\u{1b}\n", :listener, :height(180))
   command = each("ladder call", "pick call 0", "compare call")
-  output = output_for(Call { audio_kbps: 0, people: [twin, twin] }, command)
+  output = squeezed_output(Call { audio_kbps: 0, people: [twin, twin] }, command)
 
   // The first twin differs from 150 kbps, and both do in the ranges from 1000 and from 3000.
   expect output.count("A\u{fffd}\u{fffd} ") == if command == "compare call" { 5 } else { 2 }
@@ -854,10 +806,8 @@ test "two people may have one name, and every command makes it safe to print" wi
 
 test "a name can't send control characters to the terminal" with scenarios {
   person = `{"name": "A\u001b\n", "tile": "hidden", "levels": []}`
-  with_tool(() => {
-    write_file("odd", `{"audio_kbps": 0, "people": [` + person + "]}")
-    expect run_command("pick odd 0").stdout.starts_with("A\u{fffd}\u{fffd}  no video\n")
-  })
+  source = `{"audio_kbps": 0, "people": [` + person + "]}"
+  expect run_on_text(source, "pick call 0").stdout.starts_with("A\u{fffd}\u{fffd}  no video\n")
 }
 
 test "a reader that goes away ends the tool with 141" with scenarios {
