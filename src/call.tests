@@ -1,50 +1,5 @@
 import ./samples { camera, needing }
 
-fn read_person(fields: Str) -> Person {
-  json.decode_strict<Call>(
-    `{"audio_kbps": 0, "people": [{"name": "Ann", ` + fields + `}]}`
-  ).people[0]
-}
-
-test "a person is a listener unless the file says otherwise" {
-  expect read_person(`"tile": {"height": 90}, "levels": [{"height": 180, "kbps": 150}]`)
-    == Person { name: "Ann", tile: :height(90), levels: [Level { height: 180, kbps: 150 }] }
-  expect read_person(`"role": "screen", "tile": "hidden", "levels": []`)
-    == Person { name: "Ann", role: :screen, tile: :hidden, levels: [] }
-}
-
-test "levels that don't rise are refused" {
-  second = each(`{"height": 360, "kbps": 150}`, `{"height": 179, "kbps": 500}`)
-  fields = `"tile": "hidden", "levels": [{"height": 180, "kbps": 150}, ` + second + "]"
-  expect read_person(fields) fails json.Error { path: "people[0].levels", .. }
-}
-
-test "a missing tile and numbers out of range are refused" {
-  fields = each(
-    `"levels": []`,
-    `"tile": {"height": 0}, "levels": []`,
-    `"tile": "hidden", "levels": [{"height": 180, "kbps": 0}]`,
-    `"tile": "hidden", "levels": [{"height": 180, "kbps": 4294967296}]`,
-  )
-
-  expect read_person(fields) fails json.Error { .. }
-}
-
-test "a need has the same limits as a tile's height" {
-  height = each(1, 720, Int.max_value())
-  person =
-    read_person(`"levels": [], "tile": {"height": ` + "{height}}, \"needs_height\": {height}")
-  expect person.tile == :height(height) and person.needs_height == height
-}
-
-test "any other need is refused, even for someone who's hidden" {
-  value = each("0", "-1", "1.5", "9223372036854775808", `"720"`, "null", "true", "[720]")
-  expect read_person(`"tile": "hidden", "levels": [], "needs_height": ` + value) fails json.Error {
-    path: "people[0].needs_height",
-    ..,
-  }
-}
-
 test "the needed level is the first that's as tall as the need" {
   person = camera("A", :listener, :height(1080))
   expect [1, 180, 181, 360, 361].map(height => needing(height, person).needed_quality())

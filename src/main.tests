@@ -2,6 +2,7 @@
 import json
 import server/scenarios { CommandResult, run_command, start_command, write_file }
 import ./call { Level, Person }
+import ./call_file { call_with_tile, refusal }
 import ./model
 import ./samples { Sketch, Small, camera, needing }
 
@@ -631,168 +632,36 @@ test "a speed that's out of range is refused" with scenarios {
   expect outcome.exit_code == 2 and outcome.stdout == ""
 }
 
-test "a call that can't be read is refused, with the reason" with scenarios {
-  expect run_tool("ladder x") == refused(`"x": no such file or folder`)
-  expect run_tool("needs x") == refused(`"x": no such file or folder`)
-  expect run_tool("compare x --brief") == refused(`"x": no such file or folder`)
-  source = `{"audio_kbps": 0, "people": [], "peple": []}`
-  expect run_on_text(source, "ladder ./call")
-    == refused("./call: line 1: peple isn't allowed here. Did you mean people?")
+const every_command: List<Text> = [
+  "pick call 1000",
+  "ladder call",
+  "compare call",
+  "compare call --brief",
+  "needs call",
+]
+
+test "every command refuses a file that isn't there" with scenarios {
+  command = each(every_command).replace("call", "x")
+  expect run_tool(command) == refused(`"x": no such file or folder`)
 }
 
-test "a need of 0 is refused" with scenarios {
-  levels =
-    `[{"height": 180, "kbps": 150}, {"height": 360, "kbps": 500}, {"height": 720, "kbps": 1500}]`
-  person = `{"name": "Ann", "tile": {"height": 180}, "needs_height": 0, "levels": ` + levels + "}"
-  source = `{"audio_kbps": 64, "people": [` + person + "]}"
-  expect run_on_text(source, "pick call 500")
-    == refused(`call: "people[0].needs_height": must be at least 1`)
-}
-
-test "a repeated field is refused" with scenarios {
-  source = `{"audio_kbps": 0, "audio_kbps": 1, "people": []}`
-  expect run_on_text(source, "ladder call") == refused(`call: "audio_kbps": appears twice`)
-}
-
-// A call in which the third person has this tile.
-fn call_with_tile(tile: Str) -> Text {
-  levels =
-    `[{"height": 180, "kbps": 150}, {"height": 360, "kbps": 500}, {"height": 720, "kbps": 1500}]`
-  people = [
-    `{"name": "Ann", "tile": {"height": 180}, "levels": ` + levels + "}",
-    `{"name": "Bo", "tile": "hidden", "levels": []}`,
-    `{"name": "Cy", "tile": ` + tile + `, "levels": ` + levels + "}",
-  ]
-
-  `{"audio_kbps": 128, "people": [` + people.join(", ") + "]}"
-}
-
-const wrong_shape: Str =
-  `"people[2].tile": must be "hidden" or like {"height": 360}, with no other field`
-
-fn check_refused(source: Str, message: Str) {
-  for command in [
-    "pick call 1000",
-    "ladder call",
-    "compare call",
-    "compare call --brief",
-    "needs call",
-  ] {
-    expect run_on_text(source, command) == refused("call: {message}")
-  }
-}
-
-test "a tile of the wrong shape is refused with what to write" with scenarios {
-  tile = each(
-    `{"height": 180, "width": 320}`,
-    `{"width": 320, "height": 180}`,
-    `{"hidden": true}`,
-    "180",
-    "null",
-    `{}`,
-    `"height"`,
-  )
-
-  check_refused(call_with_tile(tile), wrong_shape)
-}
-
-test "a tile's repeated height appears twice" with scenarios {
-  check_refused(
+// call_file.tests has the rules for these messages. Here each kind has to reach the user unchanged.
+test "every command refuses a bad file with its name and the reason" with scenarios {
+  source = each(
+    `{"audio_kbps": -1, "people": []}`,
+    `{"audio_kbps": 0, "people": [], "peple": []}`,
+    `{"audio_kbps": 0, "audio_kbps": 1, "people": []}`,
+    call_with_tile(`"hidden", "needs_height": 0`),
+    call_with_tile("180"),
     call_with_tile(`{"height": 180, "height": 360}`),
-    `"people[2].tile.height": appears twice`,
+    call_with_tile(`{"height": null}`),
+    call_with_tile(`{"h\u0065ight": 0}`),
   )
-}
 
-test "a tile gets the same message if its names are written with escapes" with scenarios {
-  name = each("people", "tile", "height")
-  escaped = name.replace("e", `\u0065`)
-  check_refused(call_with_tile(`{"height": 1, "width": 1}`).replace(name, escaped), wrong_shape)
-  check_refused(
-    call_with_tile(`{"height": 1, "height": 1}`).replace(name, escaped),
-    `"people[2].tile.height": appears twice`,
-  )
-}
-
-test "a missing tile, and a lone height that's bad, have messages of their own" with scenarios {
-  check_refused(call_with_tile("0").replace(`"tile": 0, `, ""), `"people[2].tile": is needed`)
-  check_refused(call_with_tile(`{"height": 0}`), `"people[2].tile.height": must be at least 1`)
-  check_refused(call_with_tile(`{"height": null}`), `"people[2].tile.height": is null`)
-}
-
-table TileField  | name_json: Str {
-  height         | `"height"`
-  escaped_height | `"h\u0065ight"`
-  width          | `"width"`
-  hidden         | `"hidden"`
-  half_a_pair    | `"\ud800"`
-}
-
-table TileValue | source: Str        | fault_as_height: Str {
-  number        | "360"              | ""
-  zero          | "0"                | "must be at least 1"
-  null          | "null"             | "is null"
-  hidden        | `"hidden"`         | "must be a whole number"
-  height        | `"height"`         | "must be a whole number"
-  half_a_pair   | `"\ud800"`         | "must be a whole number"
-  list          | `[{"height": 1}]`  | "must be a whole number"
-  repeats       | `{"a": 1, "a": 1}` | "must be a whole number"
-}
-
-type TileFields = List<(TileField, TileValue)> where it.size <= 3
-type DrawnTile = bare(TileValue) | object(TileFields)
-
-fn tile_json(tile: DrawnTile) -> Text {
-  match tile {
-    :bare(value) => value.source
-    :object(fields) =>
-      `{` + fields.map(((field, value)) => "{field.name_json}: {value.source}").join(", ") + `}`
-  }
-}
-
-// What has to be said of the tile of people[who], or none if it's fine.
-fn due_message(tile: DrawnTile, who: Int) -> Text? {
-  if tile == :bare(:hidden) { return none }
-  if tile is :object(fields)
-      and fields.first() is some((name, value))
-      and fields.all(((field, _)) => field is :height | :escaped_height) {
-    if value == :number {
-      if fields.size == 1 { return none }
-      return "\"people[{who}].tile.height\": appears twice"
-    }
-
-    // The library's own messages show a name with its escapes.
-    shown = if name == :height { "height" } else { `h\x5cu0065ight` }
-    return "\"people[{who}].tile.{shown}\": {value.fault_as_height}"
-  }
-
-  wrong_shape.replace("[2]", "[{who}]")
-}
-
-test "any tile is either accepted, or refused with the message that fits it" (
-  good_people: u8,
-  tiles: [DrawnTile; 2],
-) with scenarios {
-  first = Int(good_people % 12)
-  written: List<Text> = List.filled(first, `"hidden"`) + tiles.map(tile => tile_json(tile))
-  people = written.map(tile => `{"name": "A", "levels": [], "tile": ` + tile + "}")
-  expected = due_message(tiles[0], first) else due_message(tiles[1], first + 1)
-  source = `{"people": [` + people.join(",\n") + `], "audio_kbps": 0}`
-  expect run_on_text(source, "needs call")
-    == if expected is some(message) {
-      refused("call: {message}")
-    } else {
-      printed("Nobody has a need.")
-    }
-}
-
-test "a file with a bad tile and another fault is refused for the first of them" with scenarios {
-  bad = call_with_tile("180")
-  check_refused(bad.replace("128", "-1"), `"audio_kbps": must be 0 to 4294967295`)
-  check_refused(bad.replace(`"Cy"`, `"Cy", "name": "Cy"`), `"people[2].name": appears twice`)
-  check_refused(call_with_tile(`"hidden", "tile": 180`), `"people[2].tile": appears twice`)
-  check_refused(call_with_tile(`180, "tile": "hidden"`), wrong_shape)
-  check_refused(call_with_tile(`180, "role": "host"`), wrong_shape)
-  check_refused(bad.replace("}]}]}", `}]}, 7], "people": []}`), wrong_shape)
+  reason = refusal(source) else panic("the file is fine")
+  name = each("call", "./call")
+  command = each(every_command).replace("call", name)
+  expect run_on_text(source, command) == refused("{name}: {reason}")
 }
 
 test "two people may have one name, and every command makes it safe to print" with scenarios {
