@@ -10,6 +10,19 @@ pub fn refusal(source: Str) -> Text? {
   none
 }
 
+// A call in which the third person has this tile.
+pub fn call_with_tile(tile: Str) -> Text {
+  levels =
+    `[{"height": 180, "kbps": 150}, {"height": 360, "kbps": 500}, {"height": 720, "kbps": 1500}]`
+  people = [
+    `{"name": "Ann", "tile": {"height": 180}, "levels": ` + levels + "}",
+    `{"name": "Bo", "tile": "hidden", "levels": []}`,
+    `{"name": "Cy", "tile": ` + tile + `, "levels": ` + levels + "}",
+  ]
+
+  `{"audio_kbps": 128, "people": [` + people.join(", ") + "]}"
+}
+
 test "a person is a listener unless the file says otherwise" {
   expect read_person(`"tile": {"height": 90}, "levels": [{"height": 180, "kbps": 150}]`)
     == Person { name: "Ann", tile: :height(90), levels: [Level { height: 180, kbps: 150 }] }
@@ -21,6 +34,12 @@ test "levels that don't rise are refused" {
   second = each(`{"height": 360, "kbps": 150}`, `{"height": 179, "kbps": 500}`)
   fields = `"tile": "hidden", "levels": [{"height": 180, "kbps": 150}, ` + second + "]"
   expect read_person(fields) fails json.Error { path: "people[0].levels", .. }
+}
+
+test "levels that don't rise are refused with the rule, even for someone who's hidden" {
+  levels = `[{"height": 360, "kbps": 500}, {"height": 180, "kbps": 600}]`
+  expect refusal(call_with_tile(`"hidden"`).replace("[]", levels))
+    == `"people[1].levels": each level needs more kbps than the one before, and at least its height`
 }
 
 test "a missing tile and numbers out of range are refused" {
@@ -65,19 +84,6 @@ test "a repeated field is refused" {
     == `"audio_kbps": appears twice`
 }
 
-// A call in which the third person has this tile.
-pub fn call_with_tile(tile: Str) -> Text {
-  levels =
-    `[{"height": 180, "kbps": 150}, {"height": 360, "kbps": 500}, {"height": 720, "kbps": 1500}]`
-  people = [
-    `{"name": "Ann", "tile": {"height": 180}, "levels": ` + levels + "}",
-    `{"name": "Bo", "tile": "hidden", "levels": []}`,
-    `{"name": "Cy", "tile": ` + tile + `, "levels": ` + levels + "}",
-  ]
-
-  `{"audio_kbps": 128, "people": [` + people.join(", ") + "]}"
-}
-
 const wrong_shape: Str =
   `"people[2].tile": must be "hidden" or like {"height": 360}, with no other field`
 
@@ -98,6 +104,11 @@ test "a tile of the wrong shape is refused with what to write" {
 test "a tile's repeated height appears twice" {
   expect refusal(call_with_tile(`{"height": 180, "height": 360}`))
     == `"people[2].tile.height": appears twice`
+}
+
+test "a bad height is reported before its repeat" {
+  expect refusal(call_with_tile(`{"height": 0, "height": 360}`))
+    == `"people[2].tile.height": must be at least 1`
 }
 
 test "a tile gets the same message if its names are written with escapes" {

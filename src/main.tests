@@ -106,8 +106,10 @@ test "every command refuses a bad file with its name and the reason" with scenar
     `{"audio_kbps": 0, "people": [], "peple": []}`,
     `{"audio_kbps": 0, "audio_kbps": 1, "people": []}`,
     call_with_tile(`"hidden", "needs_height": 0`),
+    call_with_tile(`"hidden"`).replace("500", "100"),
     call_with_tile("180"),
     call_with_tile(`{"height": 180, "height": 360}`),
+    call_with_tile(`{"height": 0, "height": 360}`),
     call_with_tile(`{"height": null}`),
     call_with_tile(`{"h\u0065ight": 0}`),
   )

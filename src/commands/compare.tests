@@ -1,6 +1,6 @@
 // What `compare` prints in its full form.
 import server/scenarios { CommandResult }
-import /src/call { Call, Level, Person }
+import /src/call { Call, Level, Person, max_kbps }
 import /src/main { printed, run_on, run_on_text, run_tool, squeezed_output }
 import /src/samples { camera, needing }
 
@@ -105,6 +105,24 @@ test "compare names a range of one speed by that speed" with scenarios {
 
   source = `{"audio_kbps": 1, "people": [` + person + "]}"
   expect run_on_text(source, "compare call") == printed(expected)
+}
+
+test "compare starts a new range where the old formula changes in the underflow" with scenarios {
+  levels: List<Level> = [
+    Level { height: 90, kbps: max_kbps - 1 },
+    Level { height: 180, kbps: max_kbps },
+  ]
+
+  expected = """
+    8 kbps: the old formula sends more than is left after audio
+      A  old: 90p at 4294967294  ladder: no video
+    9 kbps: the old formula sends more than is left after audio
+      A  old: 180p at 4294967295  ladder: no video
+    The selections differ in 2 ranges, and the old formula chooses poorly in 2.
+    """
+
+  sample = Call { audio_kbps: 10, people: [Person { name: "A", tile: :height(180), levels }] }
+  expect run_on(sample, "compare call") == printed(expected)
 }
 
 test "compare says so if nothing differs" with scenarios {

@@ -1,6 +1,8 @@
 // What `ladder` prints.
 import server/scenarios
-import /src/main { printed, run_tool }
+import /src/call { Call, Level, Person, max_kbps }
+import /src/main { printed, run_on, run_tool }
+import /src/samples { camera }
 
 test "ladder lists each upgrade with the speed that it needs" with scenarios {
   expected = """
@@ -32,4 +34,36 @@ test "ladder meets the needs before the other listeners are seen" with scenarios
     """
 
   expect run_tool("ladder lecture.json") == printed(expected)
+}
+
+test "ladder prints only its heading if nobody can get video" with scenarios {
+  people: List<Person> = [
+    camera("Cy", :screen, :hidden),
+    Person { name: "Dark", role: :speaker, tile: :height(360), levels: [] },
+  ]
+
+  expect run_on(Call { audio_kbps: 64, people }, "ladder call")
+    == printed("from kbps  person  role  gets")
+}
+
+test "ladder lists the upgrades that no speed reaches" with scenarios {
+  slides: List<Level> = [
+    Level { height: 720, kbps: 300 },
+    Level { height: 720, kbps: 900 },
+    Level { height: 1080, kbps: 2000 },
+  ]
+
+  people: List<Person> = [
+    Person { name: "Cy", role: :screen, tile: :height(600), levels: slides },
+    Person { name: "Cy", tile: :height(90), levels: [Level { height: 90, kbps: max_kbps }] },
+  ]
+
+  expected = """
+     from kbps  person  role      gets
+           310  Cy      screen    720p at 300
+    4294967605  Cy      listener  90p at 4294967295
+    4294968205  Cy      screen    720p at 900
+    """
+
+  expect run_on(Call { audio_kbps: 10, people }, "ladder call") == printed(expected)
 }
