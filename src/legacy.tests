@@ -24,13 +24,12 @@ test "a call with nobody to see doesn't divide by zero" {
   expect select(Call { audio_kbps: 0, people: [hidden] }, 1000) == [0]
 }
 
+fn check_against_model(call: Call, bandwidth: Kbps) {
+  expect select(call, bandwidth).map(quality => Int(quality)) == model.by_formula(call, bandwidth)
+}
+
 test "it matches the formula" (audio_kbps: u8, sketches: List<Sketch>, bandwidth: u8) {
-  sample = samples.sketched(audio_kbps, sketches)
-  left = (Int(bandwidth) - audio_kbps).floor_mod(1 << 32)
-  visible = sample.people.count(person => person.tile != :hidden)
-  expect select(sample, bandwidth) == sample.people.map(person => {
-    person.levels.count(level => person.tile != :hidden and level.kbps * visible <= left)
-  })
+  check_against_model(samples.sketched(audio_kbps, sketches), bandwidth)
 }
 
 test "it matches the formula at speeds near the 32-bit limit" (
@@ -38,9 +37,7 @@ test "it matches the formula at speeds near the 32-bit limit" (
   sketches: List<Sketch>,
   bandwidth: u32,
 ) {
-  sample = samples.sketched(audio % 19, sketches, scale: max_kbps / 18)
-  expect select(sample, bandwidth).map(quality => Int(quality))
-    == model.by_formula(sample, bandwidth)
+  check_against_model(samples.sketched(audio % 19, sketches, scale: max_kbps / 18), bandwidth)
 }
 
 test "an answer that the call doesn't offer is a panic" {

@@ -115,48 +115,62 @@ fn finding(call: Call, bandwidth: Int) -> Text {
   text
 }
 
-// What `compare` prints, with one space between columns. It tries every speed up to `top`, so
-// neither selection may change above that.
-pub fn comparison(call: Call, top: Int) -> Text {
-  states = List.filled_by(top + 1, kbps => {
-    (finding(call, kbps), by_formula(call, kbps), by_ladder(call, kbps))
-  })
-
-  ranges_text(states)
+fn brief_finding(call: Call, bandwidth: Int) -> Text {
+  if finding(call, bandwidth).lines().first() is some(line) { "{line}\n" } else { "" }
 }
 
-// What `compare --brief` prints. Neither selection may change above `top`.
-pub fn brief_comparison(call: Call, top: Int) -> Text {
-  states = List.filled_by(top + 1, kbps => {
-    first_line = if finding(call, kbps).lines().first() is some(line) { "{line}\n" } else { "" }
-    (first_line, List<Int>(), List<Int>())
-  })
-
-  ranges_text(states)
+// A speed above which neither selection changes: it pays for the audio, and gives each person as
+// much as the call's costliest level. The functions below try every speed up to it, so they suit
+// only calls with small rates.
+fn top_speed(call: Call) -> Int {
+  rates = call.people.flat_map(person => person.levels.map(level => Int(level.kbps)))
+  call.audio_kbps + call.people.size * (rates.max() else 0)
 }
 
-// Takes a state for each speed from 0: what's said about it, and any selections that tell it from
-// its neighbors. Each run of one state is a range, unless there's nothing to say.
-fn ranges_text(states: [(Text, List<Int>, List<Int>)]) -> Text {
-  top = states.size - 1
-  var text = "", from = 0, ranges = 0, poor = 0
-  for kbps, state in states {
-    if kbps < top and states[kbps + 1] == state { continue }
-    if state.0 != "" {
-      speeds = if kbps == top {
-        "{from} kbps and up"
-      } else if kbps == from {
-        "{from} kbps"
-      } else {
-        "{from} to {kbps} kbps"
-      }
+// Divides the speeds up to `top` into runs that each have one state, and returns their ends.
+fn runs<T: Equal>(top: Int, state_at: fn(Int) -> T) -> List<(Int, Int)> {
+  states = List.filled_by(top + 1, state_at)
+  var found = List<(Int, Int)>(), from = 0
+  for kbps in 0..=top {
+    if kbps < top and states[kbps + 1] == states[kbps] { continue }
+    found.push((from, kbps))
+    from = kbps + 1
+  }
 
-      text.add("{speeds}: {state.0}")
-      ranges += 1
-      if not state.0.starts_with("the old formula does better") { poor += 1 }
+  found
+}
+
+// What `compare` prints, with one space between columns.
+pub fn comparison(call: Call) -> Text {
+  top = top_speed(call)
+  ends = runs(top, kbps => (finding(call, kbps), by_formula(call, kbps), by_ladder(call, kbps)))
+  ranges_text(ends, top, kbps => finding(call, kbps))
+}
+
+// What `compare --brief` prints.
+pub fn brief_comparison(call: Call) -> Text {
+  top = top_speed(call)
+  ends = runs(top, kbps => brief_finding(call, kbps))
+  ranges_text(ends, top, kbps => brief_finding(call, kbps))
+}
+
+// Prints a range for each run of speeds, unless there's nothing to say about it.
+fn ranges_text(ends: [(Int, Int)], top: Int, finding_at: fn(Int) -> Text) -> Text {
+  var text = "", ranges = 0, poor = 0
+  for (from, to) in ends {
+    said = finding_at(from)
+    if said == "" { continue }
+    speeds = if to == top {
+      "{from} kbps and up"
+    } else if to == from {
+      "{from} kbps"
+    } else {
+      "{from} to {to} kbps"
     }
 
-    from = kbps + 1
+    text.add("{speeds}: {said}")
+    ranges += 1
+    if not said.starts_with("the old formula does better") { poor += 1 }
   }
 
   if ranges == 0 { return "The selections are the same at every speed.\n" }
@@ -181,10 +195,10 @@ pub fn picked(call: Call, bandwidth: Int) -> Text {
   text + "Video takes {cost(call, qualities)} of the {left} kbps left after audio.\n"
 }
 
-// What `ladder` prints, with one space between columns. No upgrade may need more than `top`.
-pub fn upgrades(call: Call, top: Int) -> Text {
+// What `ladder` prints, with one space between columns.
+pub fn upgrades(call: Call) -> Text {
   var text = "from kbps person role gets\n"
-  for kbps in 1..=top {
+  for kbps in 1..=top_speed(call) {
     slower = by_ladder(call, kbps - 1)
     for who, quality in by_ladder(call, kbps) {
       person = call.people[who]
@@ -204,8 +218,9 @@ fn met_from(top: Int, is_unmet_at: fn(Int) -> Bool) -> Int {
   kbps
 }
 
-// What `needs` prints, with one space between columns. Neither selection may change above `top`.
-pub fn needs_met(call: Call, top: Int) -> Text {
+// What `needs` prints, with one space between columns.
+pub fn needs_met(call: Call) -> Text {
+  top = top_speed(call)
   var text = ""
   for who, person in call.people {
     needed = need(person) else continue

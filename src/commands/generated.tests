@@ -11,7 +11,7 @@ test "ladder prints each speed at which the model's choice changes" (
   sketches: [Sketch; 8],
 ) with scenarios {
   sample = samples.sketched(audio_kbps % 8, sketches)
-  expect squeezed_output(sample, "ladder call") == model.upgrades(sample, 8 + 8 * 18)
+  expect squeezed_output(sample, "ladder call") == model.upgrades(sample)
 }
 
 test "pick prints what the model chooses" (audio_kbps: u8, sketches: [Sketch; 8], kbps: u8)
@@ -35,9 +35,8 @@ test "compare prints what the model finds by trying every speed" (
   sketches: [Sketch; 8],
   size: u8,
 ) with scenarios {
-  // In these calls, nothing changes above 8 + 8 * 18 kbps.
   sample = samples.sketched(audio_kbps % 8, sketches[size % 8..])
-  expect squeezed_output(sample, "compare call") == model.comparison(sample, 8 + 8 * 18)
+  expect squeezed_output(sample, "compare call") == model.comparison(sample)
 }
 
 test "compare prints what the model finds when people have needs" (
@@ -46,7 +45,7 @@ test "compare prints what the model finds when people have needs" (
   heights: [Small?; 5],
 ) with scenarios {
   sample = samples.with_needs(samples.sketched(audio_kbps % 8, sketches), heights)
-  expect squeezed_output(sample, "compare call") == model.comparison(sample, 8 + 5 * 18)
+  expect squeezed_output(sample, "compare call") == model.comparison(sample)
 }
 
 test "compare --brief prints what the model finds by trying every speed" (
@@ -57,8 +56,7 @@ test "compare --brief prints what the model finds by trying every speed" (
 ) with scenarios {
   first = size % 5
   sample = samples.with_needs(samples.sketched(audio_kbps % 8, sketches[first..]), heights[first..])
-  expect squeezed_output(sample, "compare call --brief")
-    == model.brief_comparison(sample, 8 + 5 * 18)
+  expect squeezed_output(sample, "compare call --brief") == model.brief_comparison(sample)
 }
 
 test "needs prints what the model finds by trying every speed" (
@@ -67,7 +65,7 @@ test "needs prints what the model finds by trying every speed" (
   heights: [Small?; 5],
 ) with scenarios {
   sample = samples.with_needs(samples.sketched(audio_kbps % 8, sketches), heights)
-  expect squeezed_output(sample, "needs call") == model.needs_met(sample, 8 + 5 * 18)
+  expect squeezed_output(sample, "needs call") == model.needs_met(sample)
 }
 
 test "every command matches the model when people send many levels" with scenarios {
@@ -76,12 +74,10 @@ test "every command matches the model when people send many levels" with scenari
     samples.staircase("B", :height(7), 5),
   ]
 
-  // Nothing changes above 3 + 2 * 24 kbps.
   sample = Call { audio_kbps: 3, people }
-  expect squeezed_output(sample, "compare call") == model.comparison(sample, 3 + 2 * 24)
-  expect squeezed_output(sample, "compare call --brief")
-    == model.brief_comparison(sample, 3 + 2 * 24)
-  expect squeezed_output(sample, "ladder call") == model.upgrades(sample, 3 + 2 * 24)
+  expect squeezed_output(sample, "compare call") == model.comparison(sample)
+  expect squeezed_output(sample, "compare call --brief") == model.brief_comparison(sample)
+  expect squeezed_output(sample, "ladder call") == model.upgrades(sample)
   expect squeezed_output(sample, "pick call 30") == model.picked(sample, 30)
 }
 
@@ -92,12 +88,11 @@ test "every command matches the model when a need is among many levels" with sce
   ]
 
   sample = Call { audio_kbps: 3, people }
-  expect squeezed_output(sample, "compare call") == model.comparison(sample, 3 + 2 * 24)
-  expect squeezed_output(sample, "compare call --brief")
-    == model.brief_comparison(sample, 3 + 2 * 24)
-  expect squeezed_output(sample, "ladder call") == model.upgrades(sample, 3 + 2 * 24)
+  expect squeezed_output(sample, "compare call") == model.comparison(sample)
+  expect squeezed_output(sample, "compare call --brief") == model.brief_comparison(sample)
+  expect squeezed_output(sample, "ladder call") == model.upgrades(sample)
   expect squeezed_output(sample, "pick call 16") == model.picked(sample, 16)
-  expect squeezed_output(sample, "needs call") == model.needs_met(sample, 3 + 2 * 24)
+  expect squeezed_output(sample, "needs call") == model.needs_met(sample)
 }
 
 // What a command prints, and every question that it puts to the C function.
