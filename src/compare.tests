@@ -1,6 +1,6 @@
 // These tests call the real C code.
 import ./call { Level, Person }
-import ./samples { Sketch, camera }
+import ./samples { LargeAudio, Sketch, SmallAudio, camera }
 
 fn verdicts(call: Call) -> List<(Int, Int, Verdict)> {
   differences(Ladder(call)).map(found => (Int(found.span.from), Int(found.span.to), found.verdict))
@@ -88,15 +88,19 @@ fn check_spans(call: Call, tried: fn(Span) -> List<Kbps>) {
   }
 }
 
-test "the spans match a sweep of every speed" (audio_kbps: u8, sketches: [Sketch; 4]) {
-  // In these calls, nothing changes above 8 + 4 * 18 kbps.
-  check_spans(samples.sketched(audio_kbps % 8, sketches), span => {
-    List.filled_by(min(span.to, 100) - span.from + 1, above => span.from + above) + [span.to]
+test "the spans match a sweep of every speed" (audio_kbps: SmallAudio, sketches: [Sketch; 4]) {
+  // The sweep goes some way into the last span, and then tries its end.
+  top = samples.settled_kbps(sketches.size) + 20
+  check_spans(samples.sketched(audio_kbps, sketches), span => {
+    List.filled_by(min(span.to, top) - span.from + 1, above => span.from + above) + [span.to]
   })
 }
 
-test "the spans are right at speeds near the 32-bit limit" (audio: u8, sketches: [Sketch; 4]) {
-  check_spans(samples.sketched(audio % 19, sketches, scale: max_kbps / 18), span => {
+test "the spans are right at speeds near the 32-bit limit" (
+  audio: LargeAudio,
+  sketches: [Sketch; 4],
+) {
+  check_spans(samples.sketched(audio, sketches, samples.largest_scale), span => {
     [span.from, (span.from + span.to) / 2, span.to]
   })
 }

@@ -1,6 +1,6 @@
 import ./call { Level, max_kbps }
 import ./model
-import ./samples { Sketch, Small, camera, needing }
+import ./samples { Sketch, SmallAudio, camera, needing }
 
 fn order_of(people: List<Person>) -> Text {
   rungs = Ladder(Call { audio_kbps: 0, people }).rungs
@@ -89,23 +89,10 @@ test "an upgrade arrives at exactly the speed that pays for it" {
   expect ladder.select(max_kbps) == [1, 2, 2, 0]
 }
 
-test "it matches the model at every speed" (audio_kbps: u8, sketches: [Sketch; 5]) {
-  sample = samples.sketched(audio_kbps % 8, sketches)
+test "it matches the model at every speed" (audio_kbps: SmallAudio, sketches: [Sketch; 5]) {
+  sample = samples.sketched(audio_kbps, sketches)
   ladder = Ladder(sample)
-  for bandwidth in 0..=8 + 5 * 18 {
-    expect ladder.select(bandwidth).map(quality => Int(quality))
-      == model.by_ladder(sample, bandwidth)
-  }
-}
-
-test "it matches the model at every speed when people have needs" (
-  audio_kbps: u8,
-  sketches: [Sketch; 5],
-  needs: [Small?; 5],
-) {
-  sample = samples.with_needs(samples.sketched(audio_kbps % 8, sketches), needs)
-  ladder = Ladder(sample)
-  for bandwidth in 0..=8 + 5 * 18 {
+  for bandwidth in 0..=samples.settled_kbps(sketches.size) {
     expect ladder.select(bandwidth).map(quality => Int(quality))
       == model.by_ladder(sample, bandwidth)
   }

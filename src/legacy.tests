@@ -3,7 +3,7 @@ import sim
 import tasks
 import ./call { max_kbps }
 import ./model
-import ./samples { Sketch }
+import ./samples { LargeAudio, Sketch }
 
 test "each visible person gets the best level that fits an equal share" {
   standup = samples.standup()
@@ -33,11 +33,11 @@ test "it matches the formula" (audio_kbps: u8, sketches: List<Sketch>, bandwidth
 }
 
 test "it matches the formula at speeds near the 32-bit limit" (
-  audio: u8,
+  audio: LargeAudio,
   sketches: List<Sketch>,
   bandwidth: u32,
 ) {
-  check_against_model(samples.sketched(audio % 19, sketches, scale: max_kbps / 18), bandwidth)
+  check_against_model(samples.sketched(audio, sketches, samples.largest_scale), bandwidth)
 }
 
 test "an answer that the call doesn't offer is a panic" {

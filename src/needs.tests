@@ -3,7 +3,7 @@ import sim
 import tasks
 import ./call { Level, Person }
 import ./model
-import ./samples { Sketch, Small, camera, needing }
+import ./samples { Sketch, SmallAudio, camera, needing }
 
 // Someone who needs their only level.
 fn needing_kbps(kbps: Bitrate) -> Person {
@@ -30,12 +30,10 @@ test "a need may be met at just the highest speed, or miss it by one kbps" {
 }
 
 test "the speeds are exact in the model, at small rates and near the 32-bit limit" (
-  audio: u8,
+  audio: SmallAudio,
   sketches: [Sketch; 4],
-  heights: [Small?; 4],
 ) {
-  sample =
-    samples.with_needs(samples.sketched(audio % 8, sketches, each(1, max_kbps / 18)), heights)
+  sample = samples.sketched(audio, sketches, scale: each(1, samples.largest_scale))
   for need in find(Ladder(sample)) {
     person = sample.people[need.who]
     check_speed(need.ladder_from, kbps => {

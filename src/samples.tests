@@ -1,5 +1,5 @@
 // Calls that the tests of several modules share.
-import ./call { Call, Level, Person, Pixels, Role, Tile }
+import ./call { Call, Level, Person, Pixels, Role, Tile, max_kbps }
 
 // Someone who sends 180p at 150 kbps, 360p at 500 and 720p at 1500.
 pub fn camera(name: Str, role: Role, tile: Tile) -> Person {
@@ -28,15 +28,34 @@ pub fn standup() -> Call {
   Call { audio_kbps: 128, people }
 }
 
-pub type Small = Int where 1 <= it <= 6
-
-// A generated person. The numbers are few and small, so that ties are common and a test can try
+// The numbers in a generated call are few and small, so that ties are common and a test can try
 // every speed.
-pub data Sketch { role: Role, tile: Small?, steps: [(Small, Bool)?; 3] }
+const max_small = 6
+const max_steps = 3
+const max_audio_kbps = 7
+
+pub type Small = Int where 1 <= it <= max_small
+pub type SmallAudio = Int where 0 <= it <= max_audio_kbps
+
+// The costliest level that a sketch can have, where each of its steps adds all that it can.
+const max_level_kbps = max_steps * max_small
+
+// This scale takes that level, and the most `LargeAudio`, to just under the 32-bit limit.
+pub const largest_scale = max_kbps / max_level_kbps
+pub type LargeAudio = Int where 0 <= it <= max_level_kbps
+
+// In a sketched call of this many people and `SmallAudio`, both selections stop changing below this
+// speed.
+pub fn settled_kbps(people: Size) -> Int { max_audio_kbps + people * max_level_kbps + 1 }
+
+// A generated person.
+pub data Sketch { role: Role, tile: Small?, need: Small?, steps: [(Small, Bool)?; max_steps] }
 
 // Each of a sketch's steps adds a level that costs more than the last, and may be taller. Every
-// speed is multiplied by `scale`.
+// speed is multiplied by `scale`. A test that calls this runs twice, with the sketches' needs and
+// without them, since a call in which nobody has one would seldom be drawn.
 pub fn sketched(audio_kbps: Int, sketches: [Sketch], scale: Int = 1) -> Call {
+  has_needs = each(false, true)
   var people = List<Person>()
   for who, sketch in sketches {
     var levels = List<Level>(), height = 1, kbps = 0
@@ -48,17 +67,11 @@ pub fn sketched(audio_kbps: Int, sketches: [Sketch], scale: Int = 1) -> Call {
     }
 
     tile: Tile = if sketch.tile is some(rows) { :height(rows) } else { :hidden }
-    people.push(Person { name: "P{who}", role: sketch.role, tile, levels })
+    needs_height: Pixels? = if has_needs { sketch.need } else { none }
+    people.push(Person { name: "P{who}", role: sketch.role, tile, needs_height, levels })
   }
 
   Call { audio_kbps: audio_kbps * scale, people }
-}
-
-// The same call, where each person states the need that's at their index, if there's one.
-pub fn with_needs(call: Call, heights: [Small?]) -> Call {
-  var people = copy call.people
-  for who, height in heights { people[who].needs_height = height }
-  Call { ..call, people }
 }
 
 // Someone who sends `count` levels: 1p at 2 kbps, 2p at 4, and so on.

@@ -4,95 +4,63 @@ import /src/call { Call, Person }
 import /src/legacy
 import /src/main { output_of, squeezed_output }
 import /src/model
-import /src/samples { Sketch, Small, needing }
+import /src/samples { Sketch, SmallAudio, needing, staircase }
 
 test "ladder prints each speed at which the model's choice changes" (
-  audio_kbps: u8,
+  audio_kbps: SmallAudio,
   sketches: [Sketch; 8],
 ) with scenarios {
-  sample = samples.sketched(audio_kbps % 8, sketches)
+  sample = samples.sketched(audio_kbps, sketches)
   expect squeezed_output(sample, "ladder call") == model.upgrades(sample)
 }
 
-test "pick prints what the model chooses" (audio_kbps: u8, sketches: [Sketch; 8], kbps: u8)
+test "pick prints what the model chooses" (audio_kbps: SmallAudio, sketches: [Sketch; 8], kbps: u8)
     with scenarios {
-  sample = samples.sketched(audio_kbps % 8, sketches)
-  expect squeezed_output(sample, "pick call {kbps % 64}") == model.picked(sample, kbps % 64)
-}
-
-test "pick prints what the model chooses when people have needs" (
-  audio_kbps: u8,
-  sketches: [Sketch; 8],
-  heights: [Small?; 8],
-  kbps: u8,
-) with scenarios {
-  sample = samples.with_needs(samples.sketched(audio_kbps % 8, sketches), heights)
+  sample = samples.sketched(audio_kbps, sketches)
   expect squeezed_output(sample, "pick call {kbps % 64}") == model.picked(sample, kbps % 64)
 }
 
 test "compare prints what the model finds by trying every speed" (
-  audio_kbps: u8,
+  audio_kbps: SmallAudio,
   sketches: [Sketch; 8],
-  size: u8,
+  left_out: u8,
 ) with scenarios {
-  sample = samples.sketched(audio_kbps % 8, sketches[size % 8..])
-  expect squeezed_output(sample, "compare call") == model.comparison(sample)
-}
-
-test "compare prints what the model finds when people have needs" (
-  audio_kbps: u8,
-  sketches: [Sketch; 5],
-  heights: [Small?; 5],
-) with scenarios {
-  sample = samples.with_needs(samples.sketched(audio_kbps % 8, sketches), heights)
+  sample = samples.sketched(audio_kbps, sketches[left_out % sketches.size..])
   expect squeezed_output(sample, "compare call") == model.comparison(sample)
 }
 
 test "compare --brief prints what the model finds by trying every speed" (
-  audio_kbps: u8,
+  audio_kbps: SmallAudio,
   sketches: [Sketch; 5],
-  heights: [Small?; 5],
-  size: u8,
+  left_out: u8,
 ) with scenarios {
-  first = size % 5
-  sample = samples.with_needs(samples.sketched(audio_kbps % 8, sketches[first..]), heights[first..])
+  sample = samples.sketched(audio_kbps, sketches[left_out % sketches.size..])
   expect squeezed_output(sample, "compare call --brief") == model.brief_comparison(sample)
 }
 
 test "needs prints what the model finds by trying every speed" (
-  audio_kbps: u8,
+  audio_kbps: SmallAudio,
   sketches: [Sketch; 5],
-  heights: [Small?; 5],
 ) with scenarios {
-  sample = samples.with_needs(samples.sketched(audio_kbps % 8, sketches), heights)
+  sample = samples.sketched(audio_kbps, sketches)
   expect squeezed_output(sample, "needs call") == model.needs_met(sample)
 }
 
 test "every command matches the model when people send many levels" with scenarios {
-  people: List<Person> = [
-    samples.staircase("A", :height(each(4, 12)), 12),
-    samples.staircase("B", :height(7), 5),
-  ]
+  short = staircase("Short", :height(7), 5)
+  people = each<List<Person>>(
+    [staircase("Long", :height(each(4, 12)), 12), short],
+    [short, needing(each(5, 9, 13), staircase("Long", :height(11), 12))],
+  )
 
   sample = Call { audio_kbps: 3, people }
   expect squeezed_output(sample, "compare call") == model.comparison(sample)
   expect squeezed_output(sample, "compare call --brief") == model.brief_comparison(sample)
   expect squeezed_output(sample, "ladder call") == model.upgrades(sample)
-  expect squeezed_output(sample, "pick call 30") == model.picked(sample, 30)
-}
-
-test "every command matches the model when a need is among many levels" with scenarios {
-  people: List<Person> = [
-    samples.staircase("A", :height(7), 5),
-    needing(each(5, 9, 13), samples.staircase("B", :height(11), 12)),
-  ]
-
-  sample = Call { audio_kbps: 3, people }
-  expect squeezed_output(sample, "compare call") == model.comparison(sample)
-  expect squeezed_output(sample, "compare call --brief") == model.brief_comparison(sample)
-  expect squeezed_output(sample, "ladder call") == model.upgrades(sample)
-  expect squeezed_output(sample, "pick call 16") == model.picked(sample, 16)
   expect squeezed_output(sample, "needs call") == model.needs_met(sample)
+  for kbps in [16, 30] {
+    expect squeezed_output(sample, "pick call {kbps}") == model.picked(sample, kbps)
+  }
 }
 
 // What a command prints, and every question that it puts to the C function.
@@ -104,12 +72,11 @@ fn output_and_questions(sample: Call, command: Str) -> (Text, List<(u32, List<le
 }
 
 test "hidden people change neither what's printed nor what the C function is asked" (
-  audio_kbps: u8,
+  audio_kbps: SmallAudio,
   sketches: [Sketch; 6],
-  heights: [Small?; 6],
   hides: [Bool; 6],
 ) with scenarios {
-  sample = samples.with_needs(samples.sketched(audio_kbps % 8, sketches), heights)
+  sample = samples.sketched(audio_kbps, sketches)
   var everyone = List<Person>(), visible = List<Person>()
   for who, person in sample.people {
     if hides[who] or person.tile == :hidden {
