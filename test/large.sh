@@ -73,3 +73,19 @@ diff - out <<'END'
 300128 kbps and up: the old formula sends more than a tile can show
 The selections differ in 3 ranges, and the old formula chooses poorly in 3.
 END
+
+"$PROGRAM" needs call.json > out
+test "$(cat out)" = 'Nobody has a need.'
+
+# If everyone needs 360p, there's a row for just the visible people. The ladder gives them all 180p,
+# for 100 + 101 + ... + 299 kbps, and then meets the needs in the file's order.
+sed 's/"tile"/"needs_height": 360, &/g' call.json > needy.json
+awk 'BEGIN {
+  print "person needs ladder from old from"
+  for (who = 0; who < 200; who++) {
+    rate = 500 + who
+    printf "P%d 360p at %d %d %d\n", who, rate, 128 + 39900 + 400 * (who + 1), 128 + 200 * rate
+  }
+}' > expected
+"$PROGRAM" needs needy.json > out
+tr -s ' ' < out | cmp - expected
