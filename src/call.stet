@@ -28,6 +28,8 @@ pub data Person {
   levels: Levels,
 }
 
+// Someone has no need only if `needs_height` is left out. A `null` there is refused, like any other
+// value that isn't a height.
 pub Person is Json { null_is_none = false }
 
 pub data Call { audio_kbps: Kbps, people: List<Person> }

@@ -10,8 +10,9 @@ part proofs/ladder
 // Raises the person at index `who` to `quality`, from the one below it.
 pub data Upgrade { who: Size, quality: Quality }
 
-// `needs_kbps` pays for the audio, this upgrade and all that come before it.
-pub data Rung { upgrade: Upgrade, needs_kbps: Int }
+// The viewer gets the upgrade at `from_kbps` and above. That speed pays for the audio, this upgrade
+// and all that come before it.
+pub data Rung { upgrade: Upgrade, from_kbps: Int }
 
 pub type Ladder { pub readonly call: Call, pub readonly rungs: List<Rung> }
   // The rungs are all the useful upgrades, in order of rank, and each adds its own cost.
@@ -24,11 +25,11 @@ pub type Ladder { pub readonly call: Call, pub readonly rungs: List<Rung> }
   claim every j in 0..@rungs.size {
     every i in 0..j {
       rank(@call, @rungs[i].upgrade) < rank(@call, @rungs[j].upgrade)
-        and @rungs[i].needs_kbps < @rungs[j].needs_kbps
+        and @rungs[i].from_kbps < @rungs[j].from_kbps
     }
   }
   claim every at, rung in @rungs {
-    rung.needs_kbps == paid_before(@call, @rungs, at) + extra_cost(@call, rung.upgrade)
+    rung.from_kbps == paid_before(@call, @rungs, at) + extra_cost(@call, rung.upgrade)
   }
 
 spec fn is_useful(call: Call, upgrade: Upgrade) -> Bool {
@@ -41,7 +42,7 @@ spec fn extra_cost(call: Call, upgrade: Upgrade) -> Int {
 }
 
 spec fn paid_before(call: Call, rungs: [Rung], at: Int) -> Int {
-  if 1 <= at <= rungs.size { rungs[at - 1].needs_kbps } else { call.audio_kbps }
+  if 1 <= at <= rungs.size { rungs[at - 1].from_kbps } else { call.audio_kbps }
 }
 
 // The best quality that's worth sending. Once a level fills the tile, a taller one adds nothing.
@@ -133,15 +134,15 @@ fn ordered_upgrades(call: Call) -> List<Upgrade> {
 pub fn Ladder.new(call: Call) -> Ladder {
   claim result.call == call
 
-  var rungs = List<Rung>(), needs_kbps: Int = call.audio_kbps
+  var rungs = List<Rung>(), from_kbps: Int = call.audio_kbps
   upgrades = ordered_upgrades(call)
   for at, upgrade in upgrades {
     invariant rungs.size == at and every i in 0..at { rungs[i].upgrade == upgrades[i] }
-    invariant needs_kbps == paid_before(call, rungs, at)
+    invariant from_kbps == paid_before(call, rungs, at)
 
     person = call.people[upgrade.who]
-    needs_kbps += person.kbps_at(upgrade.quality) - person.kbps_at(upgrade.quality - 1)
-    rungs.push(Rung { upgrade, needs_kbps })
+    from_kbps += person.kbps_at(upgrade.quality) - person.kbps_at(upgrade.quality - 1)
+    rungs.push(Rung { upgrade, from_kbps: from_kbps })
   }
 
   Ladder { call, rungs }
@@ -174,7 +175,7 @@ pub fn Ladder.select(self, bandwidth: Kbps) -> Selection {
 
   // Each upgrade arrives at exactly the speed on its rung.
   claim every rung in @rungs {
-    (result[rung.upgrade.who] >= rung.upgrade.quality) == (rung.needs_kbps <= bandwidth)
+    (result[rung.upgrade.who] >= rung.upgrade.quality) == (rung.from_kbps <= bandwidth)
   }
 
   var selection: Selection = List.filled(@call.people.size, 0)
@@ -190,7 +191,7 @@ pub fn Ladder.select(self, bandwidth: Kbps) -> Selection {
 
     // Skipping to a cheaper rung would use more of the bandwidth, but a faster connection would
     // then have to give that rung up to pay for this one.
-    if rung.needs_kbps > bandwidth { return selection }
+    if rung.from_kbps > bandwidth { return selection }
     proof one_change_changes_one_cost(@call, selection, rung.upgrade.who, rung.upgrade.quality)
     selection[rung.upgrade.who] = rung.upgrade.quality
   }
@@ -207,10 +208,10 @@ pub fn Ladder.select(self, bandwidth: Kbps) -> Selection {
 // Returns the highest speed at which the selection is still the one that's made at `bandwidth`.
 pub fn Ladder.holds_until(self, bandwidth: Kbps) -> Kbps {
   claim result >= bandwidth
-  claim every rung in @rungs { rung.needs_kbps <= bandwidth or rung.needs_kbps > result }
+  claim every rung in @rungs { rung.from_kbps <= bandwidth or rung.from_kbps > result }
 
-  next = @rungs.first_where(rung => rung.needs_kbps > bandwidth) else return max_kbps
-  min(next.needs_kbps - 1, max_kbps)
+  next = @rungs.first_where(rung => rung.from_kbps > bandwidth) else return max_kbps
+  min(next.from_kbps - 1, max_kbps)
 }
 
 // Says whether the person gets this quality, or a higher one, at just the speeds from `from` up.
@@ -239,7 +240,7 @@ pub fn Ladder.speeds_for(self, wanted: [Quality]) -> List<Int> {
 
     proof a_rung_arrives_at_its_speed(self, at)
     Upgrade { who, quality } = rung.upgrade
-    if quality == wanted[who] { speeds[who] = rung.needs_kbps }
+    if quality == wanted[who] { speeds[who] = rung.from_kbps }
   }
 
   prove every who, person in @call.people {

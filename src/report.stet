@@ -16,7 +16,7 @@ fn level_text(person: Person, quality: Quality) -> Text {
 
 fn rung_row(call: Call, rung: Rung) -> List<Text> {
   person = call.people[rung.upgrade.who]
-  ["{rung.needs_kbps}", person.name, person.role.name, level_text(person, rung.upgrade.quality)]
+  ["{rung.from_kbps}", person.name, person.role.name, level_text(person, rung.upgrade.quality)]
 }
 
 pub fn rungs_text(ladder: Ladder) -> Text {

@@ -43,9 +43,9 @@ proof fn a_rung_arrives_at_its_speed(ladder: Ladder, at: Int) {
   require 0 <= at < ladder.rungs.size
 
   spec rung = ladder.rungs[at]
-  claim arrives_at(ladder, rung.upgrade.who, rung.upgrade.quality, rung.needs_kbps)
+  claim arrives_at(ladder, rung.upgrade.who, rung.upgrade.quality, rung.from_kbps)
 
-  prove ladder.rungs[0].needs_kbps >= 1
+  prove ladder.rungs[0].from_kbps >= 1
 }
 
 // Says whether an upgrade in a whole call and one in its visible part do the same for one person.
@@ -76,7 +76,7 @@ proof fn first_rungs_match(whole: Ladder, seen: Ladder, count: Size) {
   require is_visible_part(seen.call, whole.call), count <= whole.rungs.size
   claim count <= seen.rungs.size and every at in 0..count {
     is_same_upgrade(whole.call, whole.rungs[at].upgrade, seen.rungs[at].upgrade)
-      and whole.rungs[at].needs_kbps == seen.rungs[at].needs_kbps
+      and whole.rungs[at].from_kbps == seen.rungs[at].from_kbps
   }
 
   if count > 0 {
