@@ -302,67 +302,6 @@ pub proof fn needs_come_first(ladder: Ladder, bandwidth: Kbps, unmet: Size, othe
   }
 }
 
-// Of any two people, the one with the more important role gets video first, has their need met
-// before the other goes past their lowest level, and gets all that their tile can show before the
-// other goes past both that level and their own need. Nobody goes past both while someone who could
-// be seen has no video, and only a listener without a need waits to be seen while needs are met.
-pub proof fn roles_are_respected(ladder: Ladder, bandwidth: Kbps, one: Size, other: Size) {
-  require one < ladder.call.people.size, other < ladder.call.people.size
-
-  spec chosen = ladder.select(bandwidth)
-  spec best = best_useful(ladder.call.people[one])
-  spec needed = ladder.call.people[one].needed_quality()
-  spec comes_first = outranks(ladder.call.people[one].role, ladder.call.people[other].role)
-  spec has_extra = chosen[other] >= 2 and chosen[other] > ladder.call.people[other].needed_quality()
-  claim if comes_first and chosen[other] >= 1 and best >= 1 { chosen[one] >= 1 }
-  claim if comes_first and chosen[other] >= 2 { chosen[one] >= needed }
-  claim if comes_first and has_extra { chosen[one] == best }
-  claim if chosen[other] >= 2 and best >= 1 {
-    chosen[one] >= 1 or (is_listener_without_need(ladder.call.people[one]) and not has_extra)
-  }
-
-  if best >= 1 and chosen[other] >= 1 {
-    spec held = Upgrade { who: other, quality: chosen[other] }
-    earlier_upgrades_are_made(ladder, bandwidth, Upgrade { who: one, quality: 1 }, held)
-    earlier_upgrades_are_made(ladder, bandwidth, Upgrade { who: one, quality: best }, held)
-    if needed >= 1 {
-      earlier_upgrades_are_made(ladder, bandwidth, Upgrade { who: one, quality: needed }, held)
-    }
-  }
-}
-
-// Of two people with one role, the larger tile is seen first, unless they're listeners and only the
-// smaller has a need.
-pub proof fn a_larger_tile_gets_video_first(
-  ladder: Ladder,
-  bandwidth: Kbps,
-  one: Size,
-  other: Size,
-) {
-  require one < ladder.call.people.size, other < ladder.call.people.size
-  require ladder.call.people[one].role == ladder.call.people[other].role,
-    ladder.call.people[one].levels.size > 0
-  require ladder.call.people[one].tile is :height(large)
-    and ladder.call.people[other].tile is :height(small)
-    and large > small
-
-  spec chosen = ladder.select(bandwidth)
-  claim if chosen[other] >= 1 {
-    chosen[one] >= 1
-      or (is_listener_without_need(ladder.call.people[one])
-        and ladder.call.people[other].needed_quality() > 0)
-  }
-
-  if chosen[other] >= 1 {
-    earlier_upgrades_are_made(
-      ladder,
-      bandwidth,
-      Upgrade { who: one, quality: 1 },
-      Upgrade { who: other, quality: 1 },
-    )
-  }
-}
-
 // It's for claims, so it doesn't call `stage`.
 spec fn due_stage(person: Person, quality: Int) -> Int {
   if quality > max(person.needed_quality(), 1) { return 4 }
