@@ -1,5 +1,8 @@
 // The new formula. Every upgrade that a viewer could use is put in one order, which doesn't depend
 // on the bandwidth, and the viewer gets upgrades from the start of it until one doesn't fit.
+//
+// `rank` gives that order, by the four rules in README.md. `stages_go_in_order` proves that every
+// selection follows the first two, and `the_neediest_tile_goes_first` the other two.
 import ./call {
   Call, Kbps, Person, Quality, Role, Selection, is_same_video, is_visible, is_visible_part,
   max_kbps, one_change_changes_one_cost, place, places_ascend, stream_cost, video_cost,
@@ -74,7 +77,8 @@ fn shortfall(person: Person, quality: Quality) -> Int {
 }
 
 // The stage of the ladder that raises a person to this quality. Screens, speakers and those with a
-// need are seen (1), needs are met (2), the other listeners are seen (3), and the rest follows (4).
+// need get video in stage 1, and needs are met in stage 2. The other listeners get video in stage
+// 3, and stage 4 has the rest.
 fn stage(person: Person, quality: Quality) -> Int {
   needed = person.needed_quality()
   if quality == 1 {
@@ -84,16 +88,20 @@ fn stage(person: Person, quality: Quality) -> Int {
   if quality <= needed { 2 } else { 4 }
 }
 
-// Upgrades are made in ascending order of this key. Within each stage screens go first, then
-// speakers, and within a role the tile that lacks the most pixels.
+// Upgrades are made in ascending order of this key, so each rule breaks the ties of the last.
 fn rank(call: Call, upgrade: Upgrade) -> (Int, Int, Int, Int, Int) {
   require upgrade.who < call.people.size
   require 1 <= upgrade.quality <= call.people[upgrade.who].levels.size
   claim never panics
 
   person = call.people[upgrade.who]
-  lacking = shortfall(person, upgrade.quality - 1)
-  (stage(person, upgrade.quality), precedence(person.role), -lacking, upgrade.who, upgrade.quality)
+  (
+    stage(person, upgrade.quality),           // Rule 1: the stages go in order.
+    precedence(person.role),                  // Rule 2: screens, then speakers, then listeners.
+    -shortfall(person, upgrade.quality - 1),  // Rule 3: the tile that lacks the most rows is first.
+    upgrade.who,                              // Rule 4: people go in the file's order.
+    upgrade.quality,                          // One person's levels go from the lowest up.
+  )
 }
 
 fn ordered_upgrades(call: Call) -> List<Upgrade> {
@@ -275,6 +283,82 @@ spec fn is_listener_without_need(person: Person) -> Bool {
   person.role == :listener and person.needed_quality() == 0
 }
 
+// It's for claims, so it doesn't call `stage`.
+spec fn due_stage(person: Person, quality: Int) -> Int {
+  if quality > max(person.needed_quality(), 1) { return 4 }
+  if is_listener_without_need(person) { return 3 }
+  if quality > 1 { 2 } else { 1 }
+}
+
+// Rules 1 and 2 of the order, for any person who's waiting for an upgrade and any who has video.
+pub proof fn stages_go_in_order(ladder: Ladder, bandwidth: Kbps, waiting: Size, served: Size) {
+  require waiting < ladder.call.people.size, served < ladder.call.people.size
+
+  spec chosen = ladder.select(bandwidth)
+  spec people = ladder.call.people
+  spec is_passed_over = chosen[waiting] < best_useful(people[waiting]) and chosen[served] >= 1
+  spec awaited = due_stage(people[waiting], chosen[waiting] + 1)
+  spec reached = due_stage(people[served], chosen[served])
+
+  // Rule 1: nobody has an upgrade from a later stage than one that's awaited.
+  claim if is_passed_over { reached <= awaited }
+
+  // Rule 2: within a stage, nobody is served while a more important role waits.
+  claim if is_passed_over and reached == awaited {
+    not outranks(people[waiting].role, people[served].role)
+  }
+
+  if is_passed_over {
+    earlier_upgrades_are_made(
+      ladder,
+      bandwidth,
+      Upgrade { who: waiting, quality: chosen[waiting] + 1 },
+      Upgrade { who: served, quality: chosen[served] },
+    )
+  }
+}
+
+// It's for claims, so it doesn't call `shortfall`.
+spec fn rows_lacking(person: Person, quality: Int) -> Int {
+  :height(tile) = person.tile else return 0
+  if 1 <= quality <= person.levels.size { tile - person.levels[quality - 1].height } else { tile }
+}
+
+// Rules 3 and 4 of the order, for two people of one role. One is waiting for an upgrade, and the
+// other got their latest in that same stage.
+pub proof fn the_neediest_tile_goes_first(
+  ladder: Ladder,
+  bandwidth: Kbps,
+  waiting: Size,
+  served: Size,
+) {
+  require waiting < ladder.call.people.size, served < ladder.call.people.size, waiting != served
+  require ladder.call.people[waiting].role == ladder.call.people[served].role
+
+  spec chosen = ladder.select(bandwidth)
+  spec is_passed_over = chosen[waiting] < best_useful(ladder.call.people[waiting])
+    and chosen[served] >= 1
+    and due_stage(ladder.call.people[waiting], chosen[waiting] + 1)
+      == due_stage(ladder.call.people[served], chosen[served])
+  spec lacks = rows_lacking(ladder.call.people[waiting], chosen[waiting])
+  spec lacked = rows_lacking(ladder.call.people[served], chosen[served] - 1)
+
+  // Rule 3: whoever was served lacked at least as many rows of pixels.
+  claim if is_passed_over { lacked >= lacks }
+
+  // Rule 4: if they lacked just as many, they're earlier in the file.
+  claim if is_passed_over and lacked == lacks { served < waiting }
+
+  if is_passed_over {
+    earlier_upgrades_are_made(
+      ladder,
+      bandwidth,
+      Upgrade { who: waiting, quality: chosen[waiting] + 1 },
+      Upgrade { who: served, quality: chosen[served] },
+    )
+  }
+}
+
 // While one person's need is unmet, nothing is spent on anyone that could wait.
 pub proof fn needs_come_first(ladder: Ladder, bandwidth: Kbps, unmet: Size, other: Size) {
   require unmet < ladder.call.people.size, other < ladder.call.people.size
@@ -298,74 +382,6 @@ pub proof fn needs_come_first(ladder: Ladder, bandwidth: Kbps, unmet: Size, othe
       bandwidth,
       Upgrade { who: unmet, quality: needed },
       Upgrade { who: other, quality: chosen[other] },
-    )
-  }
-}
-
-// It's for claims, so it doesn't call `stage`.
-spec fn due_stage(person: Person, quality: Int) -> Int {
-  if quality > max(person.needed_quality(), 1) { return 4 }
-  if is_listener_without_need(person) { return 3 }
-  if quality > 1 { 2 } else { 1 }
-}
-
-// If someone is still waiting for an upgrade, then nobody has one from a later stage, or one from
-// the same stage with a less important role.
-pub proof fn stages_go_in_order(ladder: Ladder, bandwidth: Kbps, waiting: Size, served: Size) {
-  require waiting < ladder.call.people.size, served < ladder.call.people.size
-
-  spec chosen = ladder.select(bandwidth)
-  spec people = ladder.call.people
-  spec is_passed_over = chosen[waiting] < best_useful(people[waiting]) and chosen[served] >= 1
-  spec awaited = due_stage(people[waiting], chosen[waiting] + 1)
-  spec reached = due_stage(people[served], chosen[served])
-  claim if is_passed_over {
-    reached < awaited
-      or (reached == awaited and not outranks(people[waiting].role, people[served].role))
-  }
-
-  if is_passed_over {
-    earlier_upgrades_are_made(
-      ladder,
-      bandwidth,
-      Upgrade { who: waiting, quality: chosen[waiting] + 1 },
-      Upgrade { who: served, quality: chosen[served] },
-    )
-  }
-}
-
-// It's for claims, so it doesn't call `shortfall`.
-spec fn rows_lacking(person: Person, quality: Int) -> Int {
-  :height(tile) = person.tile else return 0
-  if 1 <= quality <= person.levels.size { tile - person.levels[quality - 1].height } else { tile }
-}
-
-// If someone is still waiting for an upgrade, then anyone of the same role who got one in the same
-// stage lacked more rows of pixels before it, or lacked as many and is earlier in the call.
-pub proof fn the_neediest_tile_goes_first(
-  ladder: Ladder,
-  bandwidth: Kbps,
-  waiting: Size,
-  served: Size,
-) {
-  require waiting < ladder.call.people.size, served < ladder.call.people.size, waiting != served
-  require ladder.call.people[waiting].role == ladder.call.people[served].role
-
-  spec chosen = ladder.select(bandwidth)
-  spec is_passed_over = chosen[waiting] < best_useful(ladder.call.people[waiting])
-    and chosen[served] >= 1
-    and due_stage(ladder.call.people[waiting], chosen[waiting] + 1)
-      == due_stage(ladder.call.people[served], chosen[served])
-  spec lacks = rows_lacking(ladder.call.people[waiting], chosen[waiting])
-  spec lacked = rows_lacking(ladder.call.people[served], chosen[served] - 1)
-  claim if is_passed_over { lacked > lacks or (lacked == lacks and served < waiting) }
-
-  if is_passed_over {
-    earlier_upgrades_are_made(
-      ladder,
-      bandwidth,
-      Upgrade { who: waiting, quality: chosen[waiting] + 1 },
-      Upgrade { who: served, quality: chosen[served] },
     )
   }
 }

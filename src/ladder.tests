@@ -7,7 +7,7 @@ fn order_of(people: List<Person>) -> Text {
   rungs.map(rung => "{people[rung.upgrade.who].name}{rung.upgrade.quality}").join(" ")
 }
 
-test "everyone is seen first, and then the screen and the speaker improve" {
+test "everyone gets video first, and then the screen and the speaker improve" {
   expect order_of(samples.standup().people) == "Cy1 Bo1 Ann1 Cy2 Bo2"
 }
 
@@ -26,7 +26,7 @@ test "the tile that lacks the most pixels goes first, and a tie goes by the call
   expect order_of(people) == "B1 A1 C1 B2 B3 A2 C2 A3 C3"
 }
 
-test "a listener's need comes after the screen is seen, and before it improves" {
+test "a listener's need comes after the screen gets video, and before it improves" {
   people: List<Person> = [
     camera("A", :listener, :height(720)),
     needing(360, camera("B", :listener, :height(720))),

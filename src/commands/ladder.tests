@@ -17,7 +17,7 @@ test "ladder lists each upgrade with the speed that it needs" with scenarios {
   expect run_tool("ladder standup.json") == printed(expected)
 }
 
-test "ladder meets the needs before the other listeners are seen" with scenarios {
+test "ladder meets the needs before the other listeners get video" with scenarios {
   expected = """
     from kbps  person  role      gets
           328  Slides  screen    360p at 200

@@ -14,7 +14,7 @@ test "needs lists the speed from which each need is met" with scenarios {
   expect run_tool("needs lecture.json") == printed(expected)
 }
 
-test "needs shows the needed level, and leaves out those who can't be seen" with scenarios {
+test "needs shows the needed level, and leaves out those who can't get video" with scenarios {
   levels: List<Level> = [
     Level { height: 180, kbps: 100 },
     Level { height: 360, kbps: 300 },
