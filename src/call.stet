@@ -42,6 +42,9 @@ pub type Quality = Size
 // One quality for each person, in the call's order.
 pub type Selection = List<Quality>
 
+// Claims and spec functions look at the tile themselves, so that they check this too.
+pub fn Person.is_visible(self) -> Bool { @tile is not :hidden }
+
 pub fn Person.kbps_at(self, quality: Quality) -> Kbps {
   require quality <= @levels.size
 
@@ -77,21 +80,22 @@ pub spec fn place(call: Call, who: Int) -> Int {
   call.people[..who.clamp(0, call.people.size)].count(person => person.tile is not :hidden)
 }
 
-pub spec fn is_visible(call: Call, who: Int) -> Bool {
+pub spec fn is_visible_at(call: Call, who: Int) -> Bool {
   0 <= who < call.people.size and call.people[who].tile is not :hidden
 }
 
-// Says whether `seen` has the same audio as `whole`, and just its visible people, in their order.
-pub spec fn is_visible_part(seen: Call, whole: Call) -> Bool {
-  seen.audio_kbps == whole.audio_kbps
-    and seen.people.size == whole.people.count(person => person.tile is not :hidden)
+// Says whether `visible` has the same audio as `whole`, and just its visible people, in their
+// order.
+pub spec fn is_visible_part(visible: Call, whole: Call) -> Bool {
+  visible.audio_kbps == whole.audio_kbps
+    and visible.people.size == whole.people.count(person => person.tile is not :hidden)
     and (every who, person in whole.people {
-      if is_visible(whole, who) {
-        0 <= place(whole, who) < seen.people.size and seen.people[place(whole, who)] == person
+      if is_visible_at(whole, who) {
+        0 <= place(whole, who) < visible.people.size and visible.people[place(whole, who)] == person
       }
     })
-    and every at in 0..seen.people.size {
-      any who in 0..whole.people.size { is_visible(whole, who) and place(whole, who) == at }
+    and every at in 0..visible.people.size {
+      any who in 0..whole.people.size { is_visible_at(whole, who) and place(whole, who) == at }
     }
 }
 
@@ -100,23 +104,30 @@ pub spec fn is_visible_part(seen: Call, whole: Call) -> Bool {
 pub spec fn is_same_video(
   whole: Call,
   of_whole: [Quality],
-  seen: Call,
-  of_seen: [Quality],
+  visible: Call,
+  of_visible: [Quality],
 ) -> Bool {
   of_whole.size == whole.people.size
-    and of_seen.size == seen.people.size
+    and of_visible.size == visible.people.size
     and every who, quality in of_whole {
-      if is_visible(whole, who) { of_seen.get(place(whole, who)) == quality } else { quality == 0 }
+      if is_visible_at(whole, who) {
+        of_visible.get(place(whole, who)) == quality
+      } else {
+        quality == 0
+      }
     }
 }
 
-// Hidden people get no video from the ladder or from the old formula, and don't change anyone
-// else's. So work that's repeated at many speeds is done without them.
+pub fn Call.visible_count(self) -> Size { @people.count(person => person.is_visible()) }
+
+// Returns the call's visible part. Hidden people get no video from the ladder or from the old
+// formula, and don't change anyone else's. So work that's repeated at many speeds is done without
+// them.
 pub fn Call.without_hidden(self) -> Call {
   claim is_visible_part(result, self)
 
   proof visible_people_have_places(self, @people.size)
-  Call { audio_kbps: @audio_kbps, people: @people.filter(person => person.tile is not :hidden) }
+  Call { audio_kbps: @audio_kbps, people: @people.filter(person => person.is_visible()) }
 }
 
 // Says whether a selection gives each person either no video or a level that they send.

@@ -1,6 +1,6 @@
 // Finds the ranges of bandwidth in which the old formula and the ladder differ.
 import ./call {
-  Call, Kbps, Quality, Selection, max_kbps, is_same_video, is_visible, is_visible_part,
+  Call, Kbps, Quality, Selection, max_kbps, is_same_video, is_visible_at, is_visible_part,
   more_video_costs_more, place, the_same_video_costs_the_same, video_cost,
 }
 import ./ladder { Ladder, best_useful, selection_holds, the_ladder_ignores_hidden_people }
@@ -357,23 +357,23 @@ pub proof fn the_brief_form_is_exact(
 // `compare` works on the visible part of a call, and its ranges are exact for the whole call too.
 pub proof fn the_whole_call_has_the_same_ranges(
   whole: Ladder,
-  seen: Ladder,
+  visible: Ladder,
   differences: [Difference],
 ) {
-  require is_visible_part(seen.call, whole.call), is_exact(seen, differences)
+  require is_visible_part(visible.call, whole.call), is_exact(visible, differences)
   claim is_exact(whole, differences)
 
   prove every bandwidth in 0..=max_kbps {
     is_equal_share(whole.call, bandwidth, whole.select(bandwidth))
-      == is_equal_share(seen.call, bandwidth, seen.select(bandwidth))
+      == is_equal_share(visible.call, bandwidth, visible.select(bandwidth))
   } by {
-    the_ladder_ignores_hidden_people(whole, seen, bandwidth)
+    the_ladder_ignores_hidden_people(whole, visible, bandwidth)
     the_formula_ignores_hidden_people(
       whole.call,
-      seen.call,
+      visible.call,
       bandwidth,
       whole.select(bandwidth),
-      seen.select(bandwidth),
+      visible.select(bandwidth),
     )
   }
 }
@@ -381,44 +381,48 @@ pub proof fn the_whole_call_has_the_same_ranges(
 // A range's selections and verdict are those of the whole call, at each of its speeds.
 pub proof fn the_whole_call_has_the_same_verdicts(
   whole: Ladder,
-  seen: Ladder,
+  visible: Ladder,
   difference: Difference,
   bandwidth: Kbps,
   by_formula: Selection,
 ) {
-  require is_visible_part(seen.call, whole.call), is_true_difference(seen, difference)
+  require is_visible_part(visible.call, whole.call), is_true_difference(visible, difference)
   require covers(difference.span, bandwidth), is_equal_share(whole.call, bandwidth, by_formula)
 
   spec shown = difference.span
   spec span = Span { ..shown, by_formula, by_ladder: whole.select(bandwidth) }
-  claim is_same_video(whole.call, span.by_formula, seen.call, shown.by_formula)
-  claim is_same_video(whole.call, span.by_ladder, seen.call, shown.by_ladder)
+  claim is_same_video(whole.call, span.by_formula, visible.call, shown.by_formula)
+  claim is_same_video(whole.call, span.by_ladder, visible.call, shown.by_ladder)
   claim due_verdict(whole.call, span, bandwidth) == difference.verdict
 
-  the_ladder_ignores_hidden_people(whole, seen, bandwidth)
-  the_formula_ignores_hidden_people(whole.call, seen.call, bandwidth, by_formula, shown.by_formula)
-  the_same_video_has_one_verdict(whole.call, span, seen.call, shown, bandwidth)
+  the_ladder_ignores_hidden_people(whole, visible, bandwidth)
+  the_formula_ignores_hidden_people(
+    whole.call, visible.call, bandwidth, by_formula, shown.by_formula,
+  )
+  the_same_video_has_one_verdict(whole.call, span, visible.call, shown, bandwidth)
 }
 
 proof fn the_same_video_has_one_verdict(
   whole: Call,
   span: Span,
-  seen: Call,
+  visible: Call,
   shown: Span,
   bandwidth: Int,
 ) {
-  require is_visible_part(seen, whole)
-  require is_same_video(whole, span.by_formula, seen, shown.by_formula)
-  require is_same_video(whole, span.by_ladder, seen, shown.by_ladder)
-  claim due_verdict(whole, span, bandwidth) == due_verdict(seen, shown, bandwidth)
+  require is_visible_part(visible, whole)
+  require is_same_video(whole, span.by_formula, visible, shown.by_formula)
+  require is_same_video(whole, span.by_ladder, visible, shown.by_ladder)
+  claim due_verdict(whole, span, bandwidth) == due_verdict(visible, shown, bandwidth)
 
-  the_same_video_costs_the_same(whole, span.by_formula, seen, shown.by_formula, whole.people.size)
-  prove video_cost(whole, span.by_formula) == video_cost(seen, shown.by_formula)
+  the_same_video_costs_the_same(
+    whole, span.by_formula, visible, shown.by_formula, whole.people.size,
+  )
+  prove video_cost(whole, span.by_formula) == video_cost(visible, shown.by_formula)
   prove every who in 0..whole.people.size {
-    if is_visible(whole, who) {
+    if is_visible_at(whole, who) {
       gain(span, who) == gain(shown, place(whole, who))
-        and loses_need(whole, span, who) == loses_need(seen, shown, place(whole, who))
-        and has_room(whole, span, who) == has_room(seen, shown, place(whole, who))
+        and loses_need(whole, span, who) == loses_need(visible, shown, place(whole, who))
+        and has_room(whole, span, who) == has_room(visible, shown, place(whole, who))
     } else {
       gain(span, who) == 0 and not loses_need(whole, span, who)
     }

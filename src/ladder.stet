@@ -4,7 +4,7 @@
 // `rank` gives that order, by the four rules in README.md. `stages_go_in_order` proves that every
 // selection follows the first two, and `the_neediest_tile_goes_first` the other two.
 import ./call {
-  Call, Kbps, Person, Quality, Role, Selection, is_same_video, is_visible, is_visible_part,
+  Call, Kbps, Person, Quality, Role, Selection, is_same_video, is_visible_at, is_visible_part,
   max_kbps, one_change_changes_one_cost, place, places_ascend, stream_cost, video_cost,
 }
 
@@ -401,17 +401,17 @@ pub proof fn selection_holds(ladder: Ladder, from: Kbps, bandwidth: Kbps) {
 }
 
 // Leaving out the hidden people doesn't change what the ladder gives anyone else.
-pub proof fn the_ladder_ignores_hidden_people(whole: Ladder, seen: Ladder, bandwidth: Kbps) {
-  require is_visible_part(seen.call, whole.call)
-  claim is_same_video(whole.call, whole.select(bandwidth), seen.call, seen.select(bandwidth))
+pub proof fn the_ladder_ignores_hidden_people(whole: Ladder, visible: Ladder, bandwidth: Kbps) {
+  require is_visible_part(visible.call, whole.call)
+  claim is_same_video(whole.call, whole.select(bandwidth), visible.call, visible.select(bandwidth))
 
-  first_rungs_match(whole, seen, whole.rungs.size)
+  first_rungs_match(whole, visible, whole.rungs.size)
   spec of_whole = whole.select(bandwidth)
-  spec of_seen = seen.select(bandwidth)
+  spec of_visible = visible.select(bandwidth)
   prove every who in 0..of_whole.size {
-    if is_visible(whole.call, who) { of_seen[place(whole.call, who)] == of_whole[who] }
+    if is_visible_at(whole.call, who) { of_visible[place(whole.call, who)] == of_whole[who] }
   } by {
-    spec quality = max(of_seen[place(whole.call, who)], of_whole[who])
+    spec quality = max(of_visible[place(whole.call, who)], of_whole[who])
     if quality > 0 { prove is_useful(whole.call, Upgrade { who, quality }) }
   }
 }

@@ -1,6 +1,6 @@
 // The media team's old formula. legacy.c answers the port, by calling c/equal_share.c.
 import ./call {
-  Call, Kbps, Person, Quality, Selection, cost_of, cost_of_first, is_same_video, is_visible,
+  Call, Kbps, Person, Quality, Selection, cost_of, cost_of_first, is_same_video, is_visible_at,
   is_visible_part, place, max_kbps, video_cost,
 }
 
@@ -24,8 +24,8 @@ pub spec fn is_equal_share(call: Call, bandwidth: Int, selection: [Quality]) -> 
 spec fn equal_share(call: Call, bandwidth: Int) -> Int {
   left = bandwidth - call.audio_kbps
   wrapped = if left < 0 { left + (1 << 32) } else { left }
-  visible = call.people.count(person => person.tile is not :hidden)
-  if visible == 0 { 0 } else { wrapped / visible }
+  shares = call.people.count(person => person.tile is not :hidden)
+  if shares == 0 { 0 } else { wrapped / shares }
 }
 
 spec fn is_best_within(person: Person, share: Int, quality: Int) -> Bool {
@@ -44,8 +44,8 @@ fn shares_equally(call: Call, bandwidth: Kbps, selection: [Quality]) -> Bool {
   claim result == is_equal_share(call, bandwidth, selection)
 
   left = u32(bandwidth) -% u32(call.audio_kbps)
-  visible = call.people.count(person => person.tile is not :hidden)
-  share = if visible == 0 { 0 } else { Int(left) / visible }
+  shares = call.visible_count()
+  share = if shares == 0 { 0 } else { Int(left) / shares }
   for who, person in call.people {
     if selection[who] != best_within(person, share) { return false }
   }
@@ -56,7 +56,7 @@ fn shares_equally(call: Call, bandwidth: Kbps, selection: [Quality]) -> Bool {
 fn best_within(person: Person, share: Int) -> Quality {
   claim is_best_within(person, share, result)
 
-  if person.tile is :hidden { return 0 }
+  if not person.is_visible() { return 0 }
   person.levels.find_where(level => level.kbps > share) else person.levels.size
 }
 
@@ -66,7 +66,7 @@ pub fn select(call: Call, bandwidth: Kbps) -> Selection {
   claim is_equal_share(call, bandwidth, result)
 
   streams = call.people.map(person => Stream {
-    is_visible: person.tile is not :hidden,
+    is_visible: person.is_visible(),
     level_kbps: person.levels.map(level => u32(level.kbps)),
   })
 
@@ -93,10 +93,10 @@ pub fn speeds_for(call: Call, wanted: [Quality]) -> List<Int> {
     }
   }
 
-  visible = call.people.count(person => person.tile is not :hidden)
+  shares = call.visible_count()
   var speeds = List<Int>(), ends = Set<Kbps>()
   for who, person in call.people {
-    speed = call.audio_kbps + visible * person.kbps_at(wanted[who])
+    speed = call.audio_kbps + shares * person.kbps_at(wanted[who])
     speeds.push(speed)
     if wanted[who] == 0 { continue }
     ends.add(max_kbps)
@@ -106,8 +106,8 @@ pub fn speeds_for(call: Call, wanted: [Quality]) -> List<Int> {
   // The speeds come from the description, so the C function is checked on both sides of each, and
   // at the highest. An answer takes time for everyone that it's about, so hidden people are left
   // out, and no speed is asked about twice.
-  seen = call.without_hidden()
-  for bandwidth in ends { _ = select(seen, bandwidth) }
+  visible = call.without_hidden()
+  for bandwidth in ends { _ = select(visible, bandwidth) }
   speeds
 }
 
@@ -137,34 +137,34 @@ pub proof fn it_fits_unless_it_underflows(call: Call, bandwidth: Kbps, selection
 // Leaving out the hidden people doesn't change what the old formula gives anyone else.
 pub proof fn the_formula_ignores_hidden_people(
   whole: Call,
-  seen: Call,
+  visible: Call,
   bandwidth: Int,
   of_whole: Selection,
-  of_seen: Selection,
+  of_visible: Selection,
 ) {
-  require is_visible_part(seen, whole)
+  require is_visible_part(visible, whole)
 
-  spec is_same = is_same_video(whole, of_whole, seen, of_seen)
+  spec is_same = is_same_video(whole, of_whole, visible, of_visible)
   claim if is_equal_share(whole, bandwidth, of_whole) {
-    is_same == is_equal_share(seen, bandwidth, of_seen)
+    is_same == is_equal_share(visible, bandwidth, of_visible)
   }
 
-  claim if is_same and is_equal_share(seen, bandwidth, of_seen) {
+  claim if is_same and is_equal_share(visible, bandwidth, of_visible) {
     is_equal_share(whole, bandwidth, of_whole)
   }
 
   // Both calls have as many visible people, so the share is the same.
-  prove every person in seen.people { person.tile is not :hidden }
-  prove equal_share(whole, bandwidth) == equal_share(seen, bandwidth)
-  if is_equal_share(whole, bandwidth, of_whole) and is_equal_share(seen, bandwidth, of_seen) {
+  prove every person in visible.people { person.tile is not :hidden }
+  prove equal_share(whole, bandwidth) == equal_share(visible, bandwidth)
+  if is_equal_share(whole, bandwidth, of_whole) and is_equal_share(visible, bandwidth, of_visible) {
     prove every who in 0..of_whole.size {
-      if is_visible(whole, who) { of_seen[place(whole, who)] == of_whole[who] }
+      if is_visible_at(whole, who) { of_visible[place(whole, who)] == of_whole[who] }
     } by {
       there_is_one_best(
         whole.people[who],
         equal_share(whole, bandwidth),
         of_whole[who],
-        of_seen[place(whole, who)],
+        of_visible[place(whole, who)],
       )
     }
   }

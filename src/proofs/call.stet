@@ -30,37 +30,38 @@ proof fn first_people_cost_more(call: Call, less: Selection, more: Selection, co
 proof fn visible_people_have_places(call: Call, count: Size) {
   require count <= call.people.size
 
-  spec seen = call.people[..count].filter(person => person.tile is not :hidden)
-  claim seen.size == place(call, count)
+  spec visible = call.people[..count].filter(person => person.tile is not :hidden)
+  claim visible.size == place(call, count)
   claim every who in 0..count {
-    if is_visible(call, who) {
-      0 <= place(call, who) < seen.size and seen[place(call, who)] == call.people[who]
+    if is_visible_at(call, who) {
+      0 <= place(call, who) < visible.size and visible[place(call, who)] == call.people[who]
     }
   }
 
-  claim every at in 0..seen.size {
-    any who in 0..count { is_visible(call, who) and place(call, who) == at }
+  claim every at in 0..visible.size {
+    any who in 0..count { is_visible_at(call, who) and place(call, who) == at }
   }
 
   if count > 0 { visible_people_have_places(call, count - 1) }
 }
 
 pub proof fn places_ascend(call: Call, early: Int, late: Int) {
-  claim if is_visible(call, early) and early < late { place(call, early) < place(call, late) }
+  claim if is_visible_at(call, early) and early < late { place(call, early) < place(call, late) }
 }
 
 pub proof fn the_same_video_costs_the_same(
   whole: Call,
   of_whole: Selection,
-  seen: Call,
-  of_seen: Selection,
+  visible: Call,
+  of_visible: Selection,
   count: Size,
 ) {
-  require is_visible_part(seen, whole), is_same_video(whole, of_whole, seen, of_seen)
+  require is_visible_part(visible, whole), is_same_video(whole, of_whole, visible, of_visible)
   require count <= whole.people.size
-  claim cost_of_first(whole, of_whole, count) == cost_of_first(seen, of_seen, place(whole, count))
+  claim cost_of_first(whole, of_whole, count)
+    == cost_of_first(visible, of_visible, place(whole, count))
 
   if count > 0 {
-    the_same_video_costs_the_same(whole, of_whole, seen, of_seen, count - 1)
+    the_same_video_costs_the_same(whole, of_whole, visible, of_visible, count - 1)
   }
 }

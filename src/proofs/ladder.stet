@@ -49,22 +49,23 @@ proof fn a_rung_arrives_at_its_speed(ladder: Ladder, at: Int) {
 }
 
 // Says whether an upgrade in a whole call and one in its visible part do the same for one person.
-spec fn is_same_upgrade(whole: Call, in_whole: Upgrade, in_seen: Upgrade) -> Bool {
-  in_seen.who == place(whole, in_whole.who) and in_seen.quality == in_whole.quality
+spec fn is_same_upgrade(whole: Call, in_whole: Upgrade, in_visible: Upgrade) -> Bool {
+  in_visible.who == place(whole, in_whole.who) and in_visible.quality == in_whole.quality
 }
 
 proof fn ranks_match(
   whole: Call,
-  seen: Call,
+  visible: Call,
   one: Upgrade,
   other: Upgrade,
-  one_seen: Upgrade,
-  other_seen: Upgrade,
+  one_visible: Upgrade,
+  other_visible: Upgrade,
 ) {
-  require is_visible_part(seen, whole), is_useful(whole, one), is_useful(whole, other)
-  require is_same_upgrade(whole, one, one_seen), is_same_upgrade(whole, other, other_seen)
-  claim is_useful(seen, one_seen) and is_useful(seen, other_seen)
-  claim (rank(whole, one) < rank(whole, other)) == (rank(seen, one_seen) < rank(seen, other_seen))
+  require is_visible_part(visible, whole), is_useful(whole, one), is_useful(whole, other)
+  require is_same_upgrade(whole, one, one_visible), is_same_upgrade(whole, other, other_visible)
+  claim is_useful(visible, one_visible) and is_useful(visible, other_visible)
+  claim (rank(whole, one) < rank(whole, other))
+    == (rank(visible, one_visible) < rank(visible, other_visible))
 
   // A tie goes to whoever is earlier in the call, and either of the two may be.
   places_ascend(whole, one.who, other.who)
@@ -72,48 +73,55 @@ proof fn ranks_match(
 }
 
 // Both ladders have the same upgrades, sorted by ranks that agree, so they have the same rungs.
-proof fn first_rungs_match(whole: Ladder, seen: Ladder, count: Size) {
-  require is_visible_part(seen.call, whole.call), count <= whole.rungs.size
-  claim count <= seen.rungs.size and every at in 0..count {
-    is_same_upgrade(whole.call, whole.rungs[at].upgrade, seen.rungs[at].upgrade)
-      and whole.rungs[at].from_kbps == seen.rungs[at].from_kbps
+proof fn first_rungs_match(whole: Ladder, visible: Ladder, count: Size) {
+  require is_visible_part(visible.call, whole.call), count <= whole.rungs.size
+  claim count <= visible.rungs.size and every at in 0..count {
+    is_same_upgrade(whole.call, whole.rungs[at].upgrade, visible.rungs[at].upgrade)
+      and whole.rungs[at].from_kbps == visible.rungs[at].from_kbps
   }
 
   if count > 0 {
-    first_rungs_match(whole, seen, count - 1)
-    next_upgrades_match(whole, seen, count - 1)
+    first_rungs_match(whole, visible, count - 1)
+    next_upgrades_match(whole, visible, count - 1)
   }
 }
 
-proof fn next_upgrades_match(whole: Ladder, seen: Ladder, at: Size) {
-  require is_visible_part(seen.call, whole.call), at < whole.rungs.size, at <= seen.rungs.size
+proof fn next_upgrades_match(whole: Ladder, visible: Ladder, at: Size) {
+  require is_visible_part(visible.call, whole.call), at < whole.rungs.size, at <= visible.rungs.size
   require every i in 0..at {
-    is_same_upgrade(whole.call, whole.rungs[i].upgrade, seen.rungs[i].upgrade)
+    is_same_upgrade(whole.call, whole.rungs[i].upgrade, visible.rungs[i].upgrade)
   }
 
-  claim at < seen.rungs.size
-    and is_same_upgrade(whole.call, whole.rungs[at].upgrade, seen.rungs[at].upgrade)
+  claim at < visible.rungs.size
+    and is_same_upgrade(whole.call, whole.rungs[at].upgrade, visible.rungs[at].upgrade)
 
   // The whole call's next upgrade is somewhere on the other ladder, and not among those that match.
   spec next = whole.rungs[at].upgrade
-  prove is_visible(whole.call, next.who)
+  prove is_visible_at(whole.call, next.who)
   spec moved = Upgrade { who: place(whole.call, next.who), quality: next.quality }
-  prove is_useful(seen.call, moved)
-  prove every i in 0..at { seen.rungs[i].upgrade != moved } by {
-    ranks_match(whole.call, seen.call, whole.rungs[i].upgrade, next, seen.rungs[i].upgrade, moved)
+  prove is_useful(visible.call, moved)
+  prove every i in 0..at { visible.rungs[i].upgrade != moved } by {
+    ranks_match(
+      whole.call,
+      visible.call,
+      whole.rungs[i].upgrade,
+      next,
+      visible.rungs[i].upgrade,
+      moved,
+    )
   }
 
   // The same goes for the other ladder's next upgrade, so neither ranks before the other.
-  spec rival = seen.rungs[at].upgrade
-  prove rank(seen.call, rival) <= rank(seen.call, moved)
+  spec rival = visible.rungs[at].upgrade
+  prove rank(visible.call, rival) <= rank(visible.call, moved)
   prove every who in 0..whole.call.people.size {
-    if is_visible(whole.call, who) and place(whole.call, who) == rival.who { rival == moved }
+    if is_visible_at(whole.call, who) and place(whole.call, who) == rival.who { rival == moved }
   } by {
     spec original = Upgrade { who, quality: rival.quality }
     prove is_useful(whole.call, original)
     prove rank(whole.call, next) <= rank(whole.call, original)
 
     // Each ranks no later than the other, so they're the same upgrade.
-    ranks_match(whole.call, seen.call, original, next, rival, moved)
+    ranks_match(whole.call, visible.call, original, next, rival, moved)
   }
 }
