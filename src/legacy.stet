@@ -74,14 +74,22 @@ pub fn select(call: Call, bandwidth: Kbps) -> Selection {
   selection: Selection = answer.map(quality => Quality(quality))
   if not call.offers(selection) { panic("the C function chose a level that nobody sends") }
 
-  // `compare` asks about only a few speeds, and infers the rest from the formula. If the C function
-  // had some other formula, the ranges would be wrong.
+  // `compare` and `needs` ask about only some speeds, and infer the rest from the description. If
+  // the C function had some other formula, their ranges and speeds would be wrong.
   if not shares_equally(call, bandwidth, selection) { panic("the C function didn't share equally") }
   selection
 }
 
+// Panics unless the C function follows the description at each of these speeds. An answer takes
+// time for everyone that it's about, so hidden people are left out.
+pub fn check_at(call: Call, speeds: Set<Kbps>) {
+  visible = call.without_hidden()
+  for bandwidth in speeds { _ = select(visible, bandwidth) }
+}
+
 // Returns, for each person who wants video, the speed from which they go on getting the quality
-// that's wanted. It may be above the highest speed.
+// that's wanted. It may be above the highest speed. This is worked out from the description, and
+// doesn't ask the C function.
 pub fn speeds_for(call: Call, wanted: [Quality]) -> List<Int> {
   require call.offers(wanted)
   claim result.size == wanted.size
@@ -94,21 +102,9 @@ pub fn speeds_for(call: Call, wanted: [Quality]) -> List<Int> {
   }
 
   shares = call.visible_count()
-  var speeds = List<Int>(), ends = Set<Kbps>()
-  for who, person in call.people {
-    speed = call.audio_kbps + shares * person.kbps_at(wanted[who])
-    speeds.push(speed)
-    if wanted[who] == 0 { continue }
-    ends.add(max_kbps)
-    if speed <= max_kbps { ends.extend([speed - 1, speed]) }
-  }
-
-  // The speeds come from the description, so the C function is checked on both sides of each, and
-  // at the highest. An answer takes time for everyone that it's about, so hidden people are left
-  // out, and no speed is asked about twice.
-  visible = call.without_hidden()
-  for bandwidth in ends { _ = select(visible, bandwidth) }
-  speeds
+  List.filled_by(wanted.size, who => {
+    call.audio_kbps + shares * call.people[who].kbps_at(wanted[who])
+  })
 }
 
 pub proof fn there_is_one_selection(call: Call, bandwidth: Int, one: Selection, other: Selection) {

@@ -1,5 +1,5 @@
 // Finds the speed from which the ladder, and the old formula, meet each person's need.
-import ./call { Bitrate, Call, Selection, max_kbps }
+import ./call { Bitrate, Call, Kbps, Selection, max_kbps }
 import ./ladder { Ladder, arrives_at, best_useful }
 import ./legacy { gives }
 
@@ -53,5 +53,18 @@ pub fn find(ladder: Ladder) -> List<Need> {
     found.push(need)
   }
 
+  legacy.check_at(ladder.call, speeds_to_check(found))
   found
+}
+
+// The old formula's speeds come from its description, so the C function is checked at each of them,
+// at the one below it and at the highest. A speed that several people share is checked once.
+fn speeds_to_check(needs: [Need]) -> Set<Kbps> {
+  var speeds = Set<Kbps>()
+  for need in needs {
+    speeds.add(max_kbps)
+    if need.formula_from is some(kbps) { speeds.extend([kbps - 1, kbps]) }
+  }
+
+  speeds
 }
