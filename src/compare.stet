@@ -9,8 +9,13 @@ import ./legacy {
   the_formula_ignores_hidden_people, there_is_one_selection,
 }
 
-// Speeds over which neither selection changes. Both ends are included.
-pub data Span { from: Kbps, to: Kbps, by_formula: Selection, by_ladder: Selection }
+// A range of speeds. Both ends are included.
+pub data Speeds { from: Kbps, to: Kbps }
+
+pub spec fn covers(speeds: Speeds, bandwidth: Int) -> Bool { speeds.from <= bandwidth <= speeds.to }
+
+// Speeds over which neither selection changes.
+pub data Span { speeds: Speeds, by_formula: Selection, by_ladder: Selection }
 
 // Returns the highest speed, up to `limit`, to which the old formula keeps the selection that it
 // makes at `from`. Its qualities only rise with the bandwidth, except where the underflow ends, so
@@ -37,7 +42,7 @@ fn formula_holds_until(call: Call, selection: Selection, from: Kbps, limit: Kbps
 }
 
 pub spec fn is_true_span(ladder: Ladder, span: Span) -> Bool {
-  every bandwidth in span.from..=span.to {
+  every bandwidth in span.speeds.from..=span.speeds.to {
     ladder.select(bandwidth) == span.by_ladder
       and is_equal_share(ladder.call, bandwidth, span.by_formula)
   }
@@ -46,16 +51,18 @@ pub spec fn is_true_span(ladder: Ladder, span: Span) -> Bool {
 // Divides all speeds into spans, in ascending order.
 pub fn spans(ladder: Ladder) -> List<Span> {
   // Every speed is in exactly one span.
-  claim result.size > 0 and result[0].from == 0 and result[result.size - 1].to == max_kbps
-  claim every span in result { span.from <= span.to }
-  claim every at in 1..result.size { result[at].from == result[at - 1].to + 1 }
+  claim result.size > 0
+    and result[0].speeds.from == 0
+    and result[result.size - 1].speeds.to == max_kbps
+  claim every span in result { span.speeds.from <= span.speeds.to }
+  claim every at in 1..result.size { result[at].speeds.from == result[at - 1].speeds.to + 1 }
 
   // A span has both selections for each of its speeds.
   claim every span in result { is_true_span(ladder, span) }
 
   var found = List<Span>(), from: Kbps = 0
   loop {
-    invariant from == if found.size == 0 { 0 } else { found[found.size - 1].to + 1 }
+    invariant from == if found.size == 0 { 0 } else { found[found.size - 1].speeds.to + 1 }
 
     by_formula = legacy.select(ladder.call, from)
     to = formula_holds_until(ladder.call, by_formula, from, ladder.holds_until(from))
@@ -63,7 +70,7 @@ pub fn spans(ladder: Ladder) -> List<Span> {
       selection_holds(ladder, from, bandwidth)
     }
 
-    found.push(Span { from, to, by_formula, by_ladder: ladder.select(from) })
+    found.push(Span { speeds: Speeds { from, to }, by_formula, by_ladder: ladder.select(from) })
     if to == max_kbps { return found }
     from = to + 1
   }
@@ -109,10 +116,10 @@ spec fn has_room(call: Call, span: Span, who: Int) -> Bool {
 
 // Returns the first verdict that applies, or none if the selections are the same.
 pub fn Span.verdict(self, call: Call) -> Verdict? {
-  claim result == due_verdict(call, self, @from)
+  claim result == due_verdict(call, self, @speeds.from)
 
   if @by_formula == @by_ladder { return none }
-  if call.video_kbps(@by_formula) > call.left_after_audio(@from) { return :overspends }
+  if call.video_kbps(@by_formula) > call.left_after_audio(@speeds.from) { return :overspends }
 
   for who, person in call.people {
     invariant every i in 0..who { not loses_need(call, self, i) }
@@ -135,13 +142,15 @@ pub fn Span.verdict(self, call: Call) -> Verdict? {
 // A span in which the two selections differ, which `compare` prints as a range.
 pub data Difference { span: Span, verdict: Verdict }
 
-pub spec fn covers(span: Span, bandwidth: Int) -> Bool { span.from <= bandwidth <= span.to }
+pub spec fn speeds_of(differences: [Difference]) -> [Speeds] {
+  differences.map(difference => difference.span.speeds)
+}
 
 // A speed is in one of the ranges if, and only if, the old formula wouldn't make the ladder's
 // selection there.
-pub spec fn is_exact(ladder: Ladder, differences: [Difference]) -> Bool {
+pub spec fn is_exact(ladder: Ladder, ranges: [Speeds]) -> Bool {
   every bandwidth in 0..=max_kbps {
-    (any difference in differences { covers(difference.span, bandwidth) })
+    (any speeds in ranges { covers(speeds, bandwidth) })
       == not is_equal_share(ladder.call, bandwidth, ladder.select(bandwidth))
   }
 }
@@ -149,17 +158,21 @@ pub spec fn is_exact(ladder: Ladder, differences: [Difference]) -> Bool {
 // A range isn't empty, and its selections and its verdict are right at each of its speeds.
 pub spec fn is_true_difference(ladder: Ladder, difference: Difference) -> Bool {
   span = difference.span
-  span.from <= span.to and is_true_span(ladder, span) and every bandwidth in span.from..=span.to {
-    due_verdict(ladder.call, span, bandwidth) == difference.verdict
-  }
+  span.speeds.from <= span.speeds.to
+    and is_true_span(ladder, span)
+    and every bandwidth in span.speeds.from..=span.speeds.to {
+      due_verdict(ladder.call, span, bandwidth) == difference.verdict
+    }
 }
 
 pub spec fn is_ascending(differences: [Difference]) -> Bool {
-  every at in 1..differences.size { differences[at - 1].span.to < differences[at].span.from }
+  every at in 1..differences.size {
+    differences[at - 1].span.speeds.to < differences[at].span.speeds.from
+  }
 }
 
 pub fn differences(ladder: Ladder) -> List<Difference> {
-  claim is_exact(ladder, result)
+  claim is_exact(ladder, speeds_of(result))
   claim is_ascending(result)
   claim every difference in result { is_true_difference(ladder, difference) }
 
@@ -167,16 +180,16 @@ pub fn differences(ladder: Ladder) -> List<Difference> {
   all = spans(ladder)
   spec original = all
   for at, span in take all {
-    invariant every difference in found { difference.span.to < start_of(original, at) }
+    invariant every difference in found { difference.span.speeds.to < start_of(original, at) }
     invariant every bandwidth in 0..start_of(original, at) {
-      (any difference in found { covers(difference.span, bandwidth) })
+      (any difference in found { covers(difference.span.speeds, bandwidth) })
         == not is_equal_share(ladder.call, bandwidth, ladder.select(bandwidth))
     }
 
     proof a_span_differs_throughout_or_nowhere(ladder, span)
     verdict = span.verdict(ladder.call) else continue
     prove is_true_difference(ladder, Difference { span, verdict }) by {
-      prove every bandwidth in span.from..=span.to {
+      prove every bandwidth in span.speeds.from..=span.speeds.to {
         due_verdict(ladder.call, span, bandwidth) == verdict
       } by {
         a_verdict_holds_throughout(ladder, span, bandwidth)
@@ -191,17 +204,17 @@ pub fn differences(ladder: Ladder) -> List<Difference> {
 
 // The lowest speed that the first `count` spans don't cover.
 spec fn start_of(spans: [Span], count: Int) -> Int {
-  if 1 <= count <= spans.size { spans[count - 1].to + 1 } else { 0 }
+  if 1 <= count <= spans.size { spans[count - 1].speeds.to + 1 } else { 0 }
 }
 
 proof fn a_span_differs_throughout_or_nowhere(ladder: Ladder, span: Span) {
   require is_true_span(ladder, span)
-  claim every bandwidth in span.from..=span.to {
+  claim every bandwidth in span.speeds.from..=span.speeds.to {
     is_equal_share(ladder.call, bandwidth, ladder.select(bandwidth))
       == (span.by_formula == span.by_ladder)
   }
 
-  prove every bandwidth in span.from..=span.to {
+  prove every bandwidth in span.speeds.from..=span.speeds.to {
     is_equal_share(ladder.call, bandwidth, ladder.select(bandwidth))
       == (span.by_formula == span.by_ladder)
   } by {
@@ -213,24 +226,25 @@ proof fn a_span_differs_throughout_or_nowhere(ladder: Ladder, span: Span) {
 
 // A verdict is worked out at a span's lowest speed, and is printed for all of them.
 pub proof fn a_verdict_holds_throughout(ladder: Ladder, span: Span, bandwidth: Kbps) {
-  require is_true_span(ladder, span), span.from <= bandwidth <= span.to
-  claim due_verdict(ladder.call, span, bandwidth) == due_verdict(ladder.call, span, span.from)
+  require is_true_span(ladder, span), span.speeds.from <= bandwidth <= span.speeds.to
+  claim due_verdict(ladder.call, span, bandwidth)
+    == due_verdict(ladder.call, span, span.speeds.from)
 
   spec audio = ladder.call.audio_kbps
   if bandwidth >= audio {
-    it_fits_unless_it_underflows(ladder.call, max(span.from, audio), span.by_formula)
+    it_fits_unless_it_underflows(ladder.call, max(span.speeds.from, audio), span.by_formula)
   }
 }
 
 // The old formula isn't blamed or praised for what the viewer wouldn't find.
 pub proof fn verdicts_are_fair(ladder: Ladder, span: Span) {
-  require is_true_span(ladder, span), span.from <= span.to
+  require is_true_span(ladder, span), span.speeds.from <= span.speeds.to
 
   spec call = ladder.call
-  spec verdict = due_verdict(call, span, span.from)
+  spec verdict = due_verdict(call, span, span.speeds.from)
 
   // It overspends only in the underflow.
-  claim if verdict == :overspends { span.to < call.audio_kbps }
+  claim if verdict == :overspends { span.speeds.to < call.audio_kbps }
 
   // Where it misses a need, someone's picture is shorter than they asked, than their tile and than
   // the ladder's, if they have one at all.
@@ -249,7 +263,7 @@ pub proof fn verdicts_are_fair(ladder: Ladder, span: Span) {
   claim if verdict == :does_better {
     video_cost(call, span.by_ladder)
       < video_cost(call, span.by_formula)
-      <= span.from - call.audio_kbps
+      <= span.speeds.from - call.audio_kbps
   }
 
   // Where it wastes, each person who differs has a full tile already, and gets a taller level.
@@ -265,10 +279,10 @@ pub proof fn verdicts_are_fair(ladder: Ladder, span: Span) {
     }
   }
 
-  prove ladder.select(span.from) == span.by_ladder
-    and is_equal_share(call, span.from, span.by_formula)
-  if span.to >= call.audio_kbps {
-    it_fits_unless_it_underflows(call, max(span.from, call.audio_kbps), span.by_formula)
+  prove ladder.select(span.speeds.from) == span.by_ladder
+    and is_equal_share(call, span.speeds.from, span.by_formula)
+  if span.speeds.to >= call.audio_kbps {
+    it_fits_unless_it_underflows(call, max(span.speeds.from, call.audio_kbps), span.by_formula)
   }
 
   if verdict == :does_better {
@@ -280,22 +294,22 @@ pub proof fn verdicts_are_fair(ladder: Ladder, span: Span) {
   }
 }
 
-// Speeds that all have one verdict, which `compare --brief` prints as a line. Both ends are
-// included.
-pub data BriefRange { from: Kbps, to: Kbps, verdict: Verdict }
+// Speeds that all have one verdict, which `compare --brief` prints as a line.
+pub data BriefRange { speeds: Speeds, verdict: Verdict }
 
-spec fn encloses(range: BriefRange, span: Span) -> Bool {
-  range.from <= span.from and span.to <= range.to
+spec fn encloses(outer: Speeds, inner: Speeds) -> Bool {
+  outer.from <= inner.from and inner.to <= outer.to
 }
 
 // The ranges aren't empty, ascend and don't overlap, and no two that touch have the same verdict.
 pub spec fn is_joined(ranges: [BriefRange]) -> Bool {
-  (every range in ranges { range.from <= range.to })
+  (every range in ranges { range.speeds.from <= range.speeds.to })
     and (every at in 0..ranges.size {
-      every earlier in 0..at { ranges[earlier].to < ranges[at].from }
+      every earlier in 0..at { ranges[earlier].speeds.to < ranges[at].speeds.from }
     })
     and every at in 1..ranges.size {
-      ranges[at - 1].to + 1 < ranges[at].from or ranges[at - 1].verdict != ranges[at].verdict
+      ranges[at - 1].speeds.to + 1 < ranges[at].speeds.from
+        or ranges[at - 1].verdict != ranges[at].verdict
     }
 }
 
@@ -303,12 +317,12 @@ pub spec fn is_joined(ranges: [BriefRange]) -> Bool {
 pub spec fn is_brief_form(differences: [Difference], ranges: [BriefRange]) -> Bool {
   (every difference in differences {
     any range in ranges {
-      encloses(range, difference.span) and range.verdict == difference.verdict
+      encloses(range.speeds, difference.span.speeds) and range.verdict == difference.verdict
     }
   })
     and every range in ranges {
-      every bandwidth in range.from..=range.to {
-        any difference in differences { covers(difference.span, bandwidth) }
+      every bandwidth in range.speeds.from..=range.speeds.to {
+        any difference in differences { covers(difference.span.speeds, bandwidth) }
       }
     }
 }
@@ -317,32 +331,30 @@ pub spec fn is_brief_form(differences: [Difference], ranges: [BriefRange]) -> Bo
 // apart, since the selections agree there, and a range that covered it would say that they don't.
 pub fn brief_ranges(differences: [Difference]) -> List<BriefRange> {
   proved require is_ascending(differences)
-  proved require every difference in differences { difference.span.from <= difference.span.to }
+  proved require every difference in differences {
+    difference.span.speeds.from <= difference.span.speeds.to
+  }
+
   claim is_joined(result)
   claim is_brief_form(differences, result)
 
   var ranges = List<BriefRange>()
   for at, difference in differences {
-    invariant if at > 0 { ranges[ranges.size - 1].to == differences[at - 1].span.to }
+    invariant if at > 0 {
+      ranges[ranges.size - 1].speeds.to == differences[at - 1].span.speeds.to
+    }
 
     Difference { span, verdict } = difference
-    if ranges.last() is some(last) and last.to + 1 == span.from and last.verdict == verdict {
-      ranges[ranges.size - 1].to = span.to
+    if ranges.last() is some(last)
+        and last.speeds.to + 1 == span.speeds.from
+        and last.verdict == verdict {
+      ranges[ranges.size - 1].speeds.to = span.speeds.to
     } else {
-      ranges.push(BriefRange { from: span.from, to: span.to, verdict })
+      ranges.push(BriefRange { speeds: span.speeds, verdict })
     }
   }
 
   ranges
-}
-
-// A speed is in one of the ranges if, and only if, the old formula wouldn't make the ladder's
-// selection there.
-pub spec fn is_exact_in_brief(ladder: Ladder, ranges: [BriefRange]) -> Bool {
-  every bandwidth in 0..=max_kbps {
-    (any range in ranges { range.from <= bandwidth <= range.to })
-      == not is_equal_share(ladder.call, bandwidth, ladder.select(bandwidth))
-  }
 }
 
 pub proof fn the_brief_form_is_exact(
@@ -350,18 +362,14 @@ pub proof fn the_brief_form_is_exact(
   differences: [Difference],
   ranges: [BriefRange],
 ) {
-  require is_exact(ladder, differences), is_brief_form(differences, ranges)
-  claim is_exact_in_brief(ladder, ranges)
+  require is_exact(ladder, speeds_of(differences)), is_brief_form(differences, ranges)
+  claim is_exact(ladder, ranges.map(range => range.speeds))
 }
 
 // `compare` works on the visible part of a call, and its ranges are exact for the whole call too.
-pub proof fn the_whole_call_has_the_same_ranges(
-  whole: Ladder,
-  visible: Ladder,
-  differences: [Difference],
-) {
-  require is_visible_part(visible.call, whole.call), is_exact(visible, differences)
-  claim is_exact(whole, differences)
+pub proof fn the_whole_call_has_the_same_ranges(whole: Ladder, visible: Ladder, ranges: [Speeds]) {
+  require is_visible_part(visible.call, whole.call), is_exact(visible, ranges)
+  claim is_exact(whole, ranges)
 
   prove every bandwidth in 0..=max_kbps {
     is_equal_share(whole.call, bandwidth, whole.select(bandwidth))
@@ -387,7 +395,8 @@ pub proof fn the_whole_call_has_the_same_verdicts(
   by_formula: Selection,
 ) {
   require is_visible_part(visible.call, whole.call), is_true_difference(visible, difference)
-  require covers(difference.span, bandwidth), is_equal_share(whole.call, bandwidth, by_formula)
+  require covers(difference.span.speeds, bandwidth),
+    is_equal_share(whole.call, bandwidth, by_formula)
 
   spec shown = difference.span
   spec span = Span { ..shown, by_formula, by_ladder: whole.select(bandwidth) }

@@ -3,7 +3,8 @@ import ./call { Level, Person }
 import ./samples { LargeAudio, Sketch, SmallAudio, camera }
 
 fn verdicts(call: Call) -> List<(Int, Int, Verdict)> {
-  differences(Ladder(call)).map(found => (Int(found.span.from), Int(found.span.to), found.verdict))
+  differences(Ladder(call))
+    .map(found => (Int(found.span.speeds.from), Int(found.span.speeds.to), found.verdict))
 }
 
 test "each kind of difference is found, to the kbps" {
@@ -59,7 +60,7 @@ test "a missed need counts even if someone earlier gets less, or the old formula
 
 test "the C function is asked about both ends of every span" {
   for span in spans(Ladder(samples.standup())) {
-    expect [span.from, span.to].all(kbps => {
+    expect [span.speeds.from, span.speeds.to].all(kbps => {
       legacy.Legacy.divide.calls.any(asked => asked.args.bandwidth_kbps == kbps)
     })
   }
@@ -67,23 +68,24 @@ test "the C function is asked about both ends of every span" {
 
 // Checks that the spans cover every speed once, that no range of differences is cut needlessly, and
 // that each span is right at the speeds that `tried` picks from it.
-fn check_spans(call: Call, tried: fn(Span) -> List<Kbps>) {
+fn check_spans(call: Call, tried: fn(Speeds) -> List<Kbps>) {
   steps = Ladder(call)
   found = spans(steps)
-  expect found[0].from == 0 and found[found.size - 1].to == max_kbps
+  expect found[0].speeds.from == 0 and found[found.size - 1].speeds.to == max_kbps
   for at, span in found {
     if at > 0 {
       before = found[at - 1]
-      expect span.from == before.to + 1
+      expect span.speeds.from == before.speeds.to + 1
       if span.by_formula != span.by_ladder {
         expect span.by_formula != before.by_formula or span.by_ladder != before.by_ladder
       }
     }
 
-    for bandwidth in tried(span) {
+    for bandwidth in tried(span.speeds) {
       expect span.by_formula == legacy.select(call, bandwidth)
       expect span.by_ladder == steps.select(bandwidth)
-      expect Span { ..span, from: bandwidth }.verdict(call) == span.verdict(call)
+      expect Span { ..span, speeds: Speeds { ..span.speeds, from: bandwidth } }.verdict(call)
+        == span.verdict(call)
     }
   }
 }
@@ -91,8 +93,9 @@ fn check_spans(call: Call, tried: fn(Span) -> List<Kbps>) {
 test "the spans match a sweep of every speed" (audio_kbps: SmallAudio, sketches: [Sketch; 4]) {
   // The sweep goes some way into the last span, and then tries its end.
   top = samples.settled_kbps(sketches.size) + 20
-  check_spans(samples.sketched(audio_kbps, sketches), span => {
-    List.filled_by(min(span.to, top) - span.from + 1, above => span.from + above) + [span.to]
+  check_spans(samples.sketched(audio_kbps, sketches), speeds => {
+    List.filled_by(min(speeds.to, top) - speeds.from + 1, above => speeds.from + above)
+      + [speeds.to]
   })
 }
 
@@ -100,14 +103,15 @@ test "the spans are right at speeds near the 32-bit limit" (
   audio: LargeAudio,
   sketches: [Sketch; 4],
 ) {
-  check_spans(samples.sketched(audio, sketches, samples.largest_scale), span => {
-    [span.from, (span.from + span.to) / 2, span.to]
+  check_spans(samples.sketched(audio, sketches, samples.largest_scale), speeds => {
+    [speeds.from, (speeds.from + speeds.to) / 2, speeds.to]
   })
 }
 
 fn brief_verdicts(call: Call) -> List<(Int, Int, Verdict)> {
-  brief_ranges(differences(Ladder(call)))
-    .map(range => { (Int(range.from), Int(range.to), range.verdict) })
+  brief_ranges(differences(Ladder(call))).map(range => {
+    (Int(range.speeds.from), Int(range.speeds.to), range.verdict)
+  })
 }
 
 test "ranges that touch are joined if they have the same verdict" {

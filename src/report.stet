@@ -3,7 +3,7 @@ import io
 import unicode
 import ./call { Bitrate, Call, Kbps, Person, Quality, max_kbps }
 import ./compare {
-  BriefRange, Difference, Span, Verdict, is_brief_form, is_exact, is_exact_in_brief, is_joined,
+  BriefRange, Difference, Span, Speeds, Verdict, is_brief_form, is_exact, is_joined, speeds_of,
 }
 import ./ladder { Ladder, Rung }
 import ./needs { Need }
@@ -108,16 +108,17 @@ table verdict_text(verdict: Verdict) -> Str {
   :wastes       => "sends more than a tile can show"
 }
 
-fn speeds_text(from: Kbps, to: Kbps) -> Text {
+fn speeds_text(speeds: Speeds) -> Text {
+  Speeds { from, to } = speeds
   if from == to { return "{from} kbps" }
   if to == max_kbps { "{from} kbps and up" } else { "{from} to {to} kbps" }
 }
 
-fn range_line(from: Kbps, to: Kbps, verdict: Verdict) -> Text {
+fn range_line(speeds: Speeds, verdict: Verdict) -> Text {
   // The claims on the output are written with this function, so it needs one of its own.
-  claim result.starts_with(speeds_text(from, to)) and result.ends_with("{verdict_text(verdict)}\n")
+  claim result.starts_with(speeds_text(speeds)) and result.ends_with("{verdict_text(verdict)}\n")
 
-  "{speeds_text(from, to)}: the old formula {verdict_text(verdict)}\n"
+  "{speeds_text(speeds)}: the old formula {verdict_text(verdict)}\n"
 }
 
 fn difference_row(call: Call, span: Span, who: Int) -> List<Text> {
@@ -159,13 +160,13 @@ fn difference_table(call: Call, span: Span) -> Text {
 
 fn difference_text(call: Call, difference: Difference) -> Text {
   // The claims on the output are written with this function, so it needs one of its own.
-  claim result.starts_with(speeds_text(difference.span.from, difference.span.to))
+  claim result.starts_with(speeds_text(difference.span.speeds))
   claim result.ends_with(
     "{verdict_text(difference.verdict)}\n{difference_table(call, difference.span)}"
   )
 
   Difference { span, verdict } = difference
-  range_line(span.from, span.to, verdict) + difference_table(call, span)
+  range_line(span.speeds, verdict) + difference_table(call, span)
 }
 
 // Takes the verdict of each range that was printed.
@@ -196,7 +197,7 @@ fn print_differences(call: Call, differences: [Difference]) fails io.Error {
 pub spec fn has_printed_comparison(call: Call) -> Bool {
   any compare.differences(ladder) returned found {
     ladder.call == call.without_hidden()
-      and is_exact(ladder, found)
+      and is_exact(ladder, speeds_of(found))
       and io.printed() == comparison_text(ladder.call, found)
   }
 }
@@ -210,7 +211,7 @@ pub fn print_comparison(call: Call) fails io.Error {
 
 // A line for each range, in order, and then the summary.
 spec fn brief_text(ranges: [BriefRange]) -> [u8] {
-  ranges.flat_map(range => range_line(range.from, range.to, range.verdict).bytes)
+  ranges.flat_map(range => range_line(range.speeds, range.verdict).bytes)
     + summary_text(ranges.map(range => range.verdict)).bytes
 }
 
@@ -218,7 +219,7 @@ fn print_brief_ranges(ranges: [BriefRange]) fails io.Error {
   claim if succeeds { io.printed() == brief_text(ranges) }
 
   io.with_stdout(print => {
-    for range in ranges { print(range_line(range.from, range.to, range.verdict)) }
+    for range in ranges { print(range_line(range.speeds, range.verdict)) }
     print(summary_text(ranges.map(range => range.verdict)))
   })
 }
@@ -229,7 +230,7 @@ pub spec fn has_printed_brief_comparison(call: Call) -> Bool {
     ladder.call == call.without_hidden() and any compare.brief_ranges(_) returned ranges {
       is_brief_form(found, ranges)
         and is_joined(ranges)
-        and is_exact_in_brief(ladder, ranges)
+        and is_exact(ladder, ranges.map(range => range.speeds))
         and io.printed() == brief_text(ranges)
     }
   }
