@@ -6,6 +6,7 @@ import io
 import system
 import ./call { Call, Kbps }
 import ./call_file
+import ./compare { is_exact }
 import ./ladder { Ladder }
 import ./legacy
 import ./needs
@@ -36,13 +37,35 @@ fn read_call(file: cli.File) -> Call {
 
 fn print(text: Str) { io.with_stdout(add => add(text)) }
 
+// Says whether all that has been printed is the exact comparison for this call's visible people.
+// compare.stet proves that the whole call has the same ranges and verdicts.
+spec fn has_printed_comparison(call: Call) -> Bool {
+  any compare.differences(ladder) returned found {
+    ladder.call == call.without_hidden()
+      and is_exact(ladder, compare.speeds_of(found))
+      and io.printed() == report.comparison_text(ladder.call, found)
+  }
+}
+
+// Says whether all that has been printed is the brief form of that comparison.
+spec fn has_printed_brief_comparison(call: Call) -> Bool {
+  any compare.differences(ladder) returned found {
+    ladder.call == call.without_hidden() and any compare.brief_ranges(_) returned ranges {
+      compare.is_brief_form(found, ranges)
+        and compare.is_joined(ranges)
+        and is_exact(ladder, ranges.map(range => range.speeds))
+        and io.printed() == report.brief_text(ranges)
+    }
+  }
+}
+
 fn run(command: Command) {
   claim if succeeds and command is :compare(_, options) and not options.brief {
-    any read_call(_) returned call { report.has_printed_comparison(call) }
+    any read_call(_) returned call { has_printed_comparison(call) }
   }
 
   claim if succeeds and command is :compare(_, options) and options.brief {
-    any read_call(_) returned call { report.has_printed_brief_comparison(call) }
+    any read_call(_) returned call { has_printed_brief_comparison(call) }
   }
 
   // A command may ask the C function about thousands of speeds, and each answer takes time and
@@ -90,8 +113,17 @@ fn run(command: Command) {
       print(report.selection_text(ladder.call, kbps, ladder.select(kbps)))
     }
     :ladder(file) => print(report.rungs_text(Ladder(read_call(file))))
-    :compare(file, options) if options.brief => report.print_brief_comparison(read_call(file))
-    :compare(file, _) => report.print_comparison(read_call(file))
+    :compare(file, options) => {
+      ladder = Ladder(read_call(file).without_hidden())
+      found = compare.differences(ladder)
+      if options.brief {
+        ranges = compare.brief_ranges(found)
+        proof compare.the_brief_form_is_exact(ladder, found, ranges)
+        report.print_brief_ranges(ranges)
+      } else {
+        report.print_differences(ladder.call, found)
+      }
+    }
     :needs(file) => {
       ladder = Ladder(read_call(file))
       print(report.needs_text(ladder.call, needs.find(ladder)))

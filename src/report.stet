@@ -2,9 +2,7 @@
 import io
 import unicode
 import ./call { Bitrate, Call, Kbps, Person, Quality, max_kbps }
-import ./compare {
-  BriefRange, Difference, Span, Speeds, Verdict, is_brief_form, is_exact, is_joined, speeds_of,
-}
+import ./compare { BriefRange, Difference, Span, Speeds, Verdict }
 import ./ladder { Ladder, Rung }
 import ./needs { Need }
 
@@ -178,12 +176,12 @@ fn summary_text(verdicts: [Verdict]) -> Text {
 }
 
 // Each range once and in order, and then the summary.
-spec fn comparison_text(call: Call, differences: [Difference]) -> [u8] {
+pub spec fn comparison_text(call: Call, differences: [Difference]) -> [u8] {
   differences.flat_map(difference => difference_text(call, difference).bytes)
     + summary_text(differences.map(difference => difference.verdict)).bytes
 }
 
-fn print_differences(call: Call, differences: [Difference]) fails io.Error {
+pub fn print_differences(call: Call, differences: [Difference]) fails io.Error {
   claim if succeeds { io.printed() == comparison_text(call, differences) }
 
   io.with_stdout(print => {
@@ -192,56 +190,17 @@ fn print_differences(call: Call, differences: [Difference]) fails io.Error {
   })
 }
 
-// Says whether all that has been printed is the exact comparison for this call's visible people.
-// compare.stet proves that the whole call has the same ranges and verdicts.
-pub spec fn has_printed_comparison(call: Call) -> Bool {
-  any compare.differences(ladder) returned found {
-    ladder.call == call.without_hidden()
-      and is_exact(ladder, speeds_of(found))
-      and io.printed() == comparison_text(ladder.call, found)
-  }
-}
-
-pub fn print_comparison(call: Call) fails io.Error {
-  claim if succeeds { has_printed_comparison(call) }
-
-  ladder = Ladder(call.without_hidden())
-  print_differences(ladder.call, compare.differences(ladder))
-}
-
 // A line for each range, in order, and then the summary.
-spec fn brief_text(ranges: [BriefRange]) -> [u8] {
+pub spec fn brief_text(ranges: [BriefRange]) -> [u8] {
   ranges.flat_map(range => range_line(range.speeds, range.verdict).bytes)
     + summary_text(ranges.map(range => range.verdict)).bytes
 }
 
-fn print_brief_ranges(ranges: [BriefRange]) fails io.Error {
+pub fn print_brief_ranges(ranges: [BriefRange]) fails io.Error {
   claim if succeeds { io.printed() == brief_text(ranges) }
 
   io.with_stdout(print => {
     for range in ranges { print(range_line(range.speeds, range.verdict)) }
     print(summary_text(ranges.map(range => range.verdict)))
   })
-}
-
-// Says whether all that has been printed is the brief form of that comparison.
-pub spec fn has_printed_brief_comparison(call: Call) -> Bool {
-  any compare.differences(ladder) returned found {
-    ladder.call == call.without_hidden() and any compare.brief_ranges(_) returned ranges {
-      is_brief_form(found, ranges)
-        and is_joined(ranges)
-        and is_exact(ladder, ranges.map(range => range.speeds))
-        and io.printed() == brief_text(ranges)
-    }
-  }
-}
-
-pub fn print_brief_comparison(call: Call) fails io.Error {
-  claim if succeeds { has_printed_brief_comparison(call) }
-
-  ladder = Ladder(call.without_hidden())
-  found = compare.differences(ladder)
-  ranges = compare.brief_ranges(found)
-  proof compare.the_brief_form_is_exact(ladder, found, ranges)
-  print_brief_ranges(ranges)
 }
