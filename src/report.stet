@@ -2,9 +2,11 @@
 import io
 import unicode
 import ./call { Bitrate, Call, Kbps, Person, Quality, max_kbps }
-import ./compare { BriefRange, Difference, Span, Speeds, Verdict }
+import ./compare { BriefRange, Difference }
 import ./ladder { Ladder, Rung }
 import ./needs { Need }
+import ./spans { Span, Speeds }
+import ./verdicts { Verdict }
 
 fn level_text(person: Person, quality: Quality) -> Text {
   if quality == 0 { return "no video" }
