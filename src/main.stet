@@ -4,6 +4,7 @@
 import cli
 import io
 import system
+import ./brief
 import ./call { Call, Kbps }
 import ./call_file
 import ./compare { is_exact }
@@ -50,9 +51,9 @@ spec fn has_printed_comparison(call: Call) -> Bool {
 // Says whether all that has been printed is the brief form of that comparison.
 spec fn has_printed_brief_comparison(call: Call) -> Bool {
   any compare.differences(ladder) returned found {
-    ladder.call == call.without_hidden() and any compare.brief_ranges(_) returned ranges {
-      compare.is_brief_form(found, ranges)
-        and compare.is_joined(ranges)
+    ladder.call == call.without_hidden() and any brief.join(_) returned ranges {
+      brief.is_brief_form(found, ranges)
+        and brief.is_joined(ranges)
         and is_exact(ladder, ranges.map(range => range.speeds))
         and io.printed() == report.brief_text(ranges)
     }
@@ -117,8 +118,8 @@ fn run(command: Command) {
       ladder = Ladder(read_call(file).without_hidden())
       found = compare.differences(ladder)
       if options.brief {
-        ranges = compare.brief_ranges(found)
-        proof compare.the_brief_form_is_exact(ladder, found, ranges)
+        ranges = brief.join(found)
+        proof brief.the_brief_form_is_exact(ladder, found, ranges)
         report.print_brief_ranges(ranges)
       } else {
         report.print_differences(ladder.call, found)

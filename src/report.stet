@@ -1,8 +1,9 @@
 // The text that each command prints.
 import io
 import unicode
+import ./brief
 import ./call { Bitrate, Call, Kbps, Person, Quality, max_kbps }
-import ./compare { BriefRange, Difference }
+import ./compare { Difference }
 import ./ladder { Ladder, Rung }
 import ./needs { Need }
 import ./spans { Span, Speeds }
@@ -193,12 +194,12 @@ pub fn print_differences(call: Call, differences: [Difference]) fails io.Error {
 }
 
 // A line for each range, in order, and then the summary.
-pub spec fn brief_text(ranges: [BriefRange]) -> [u8] {
+pub spec fn brief_text(ranges: [brief.Range]) -> [u8] {
   ranges.flat_map(range => range_line(range.speeds, range.verdict).bytes)
     + summary_text(ranges.map(range => range.verdict)).bytes
 }
 
-pub fn print_brief_ranges(ranges: [BriefRange]) fails io.Error {
+pub fn print_brief_ranges(ranges: [brief.Range]) fails io.Error {
   claim if succeeds { io.printed() == brief_text(ranges) }
 
   io.with_stdout(print => {
