@@ -1,4 +1,5 @@
-// Finds the ranges of bandwidth in which the old formula and the ladder differ.
+// Finds the ranges of bandwidth in which the old formula and the ladder differ. They're the spans
+// from spans.stet to which verdicts.stet gives a verdict.
 import ./call { Kbps, Selection, is_same_video, is_visible_part, max_kbps }
 import ./ladder { Ladder, the_ladder_ignores_hidden_people }
 import ./legacy { is_equal_share, the_formula_ignores_hidden_people, there_is_one_selection }
@@ -6,6 +7,8 @@ import ./spans { Span, Speeds, covers, is_true_span }
 import ./verdicts {
   Verdict, a_verdict_holds_throughout, due_verdict, the_same_video_has_one_verdict,
 }
+
+part whole_call, proofs/compare
 
 // A span in which the two selections differ, which `compare` prints as a range.
 pub data Difference { span: Span, verdict: Verdict }
@@ -68,71 +71,4 @@ pub fn differences(ladder: Ladder) -> List<Difference> {
   }
 
   found
-}
-
-// The lowest speed that the first `count` spans don't cover.
-spec fn start_of(all: [Span], count: Int) -> Int {
-  if 1 <= count <= all.size { all[count - 1].speeds.to + 1 } else { 0 }
-}
-
-proof fn a_span_differs_throughout_or_nowhere(ladder: Ladder, span: Span) {
-  require is_true_span(ladder, span)
-  claim every bandwidth in span.speeds.from..=span.speeds.to {
-    is_equal_share(ladder.call, bandwidth, ladder.select(bandwidth))
-      == (span.by_formula == span.by_ladder)
-  }
-
-  prove every bandwidth in span.speeds.from..=span.speeds.to {
-    is_equal_share(ladder.call, bandwidth, ladder.select(bandwidth))
-      == (span.by_formula == span.by_ladder)
-  } by {
-    if is_equal_share(ladder.call, bandwidth, span.by_ladder) {
-      there_is_one_selection(ladder.call, bandwidth, span.by_formula, span.by_ladder)
-    }
-  }
-}
-
-// `compare` works on the visible part of a call, and its ranges are exact for the whole call too.
-pub proof fn the_whole_call_has_the_same_ranges(whole: Ladder, visible: Ladder, ranges: [Speeds]) {
-  require is_visible_part(visible.call, whole.call), is_exact(visible, ranges)
-  claim is_exact(whole, ranges)
-
-  prove every bandwidth in 0..=max_kbps {
-    is_equal_share(whole.call, bandwidth, whole.select(bandwidth))
-      == is_equal_share(visible.call, bandwidth, visible.select(bandwidth))
-  } by {
-    the_ladder_ignores_hidden_people(whole, visible, bandwidth)
-    the_formula_ignores_hidden_people(
-      whole.call,
-      visible.call,
-      bandwidth,
-      whole.select(bandwidth),
-      visible.select(bandwidth),
-    )
-  }
-}
-
-// A range's selections and verdict are those of the whole call, at each of its speeds.
-pub proof fn the_whole_call_has_the_same_verdicts(
-  whole: Ladder,
-  visible: Ladder,
-  difference: Difference,
-  bandwidth: Kbps,
-  by_formula: Selection,
-) {
-  require is_visible_part(visible.call, whole.call), is_true_difference(visible, difference)
-  require covers(difference.span.speeds, bandwidth),
-    is_equal_share(whole.call, bandwidth, by_formula)
-
-  spec shown = difference.span
-  spec span = Span { ..shown, by_formula, by_ladder: whole.select(bandwidth) }
-  claim is_same_video(whole.call, span.by_formula, visible.call, shown.by_formula)
-  claim is_same_video(whole.call, span.by_ladder, visible.call, shown.by_ladder)
-  claim due_verdict(whole.call, span, bandwidth) == difference.verdict
-
-  the_ladder_ignores_hidden_people(whole, visible, bandwidth)
-  the_formula_ignores_hidden_people(
-    whole.call, visible.call, bandwidth, by_formula, shown.by_formula,
-  )
-  the_same_video_has_one_verdict(whole.call, span, visible.call, shown, bandwidth)
 }

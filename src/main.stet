@@ -39,7 +39,7 @@ fn read_call(file: cli.File) -> Call {
 fn print(text: Str) { io.with_stdout(add => add(text)) }
 
 // Says whether all that has been printed is the exact comparison for this call's visible people.
-// compare.stet proves that the whole call has the same ranges and verdicts.
+// whole_call.stet proves that the whole call has the same ranges and verdicts.
 spec fn has_printed_comparison(call: Call) -> Bool {
   any compare.differences(ladder) returned found {
     ladder.call == call.without_hidden()
