@@ -151,19 +151,6 @@ pub spec fn cost_of(call: Call, selection: [Quality], who: Int) -> Int {
   stream_cost(person, quality)
 }
 
-pub proof fn one_change_changes_one_cost(
-  call: Call,
-  selection: [Quality],
-  who: Size,
-  quality: Quality,
-) {
-  require who < selection.size, selection.size == call.people.size
-
-  spec changed = selection.with_item_at(who, quality)
-  claim video_cost(call, changed) - stream_cost(call.people[who], quality)
-    == video_cost(call, selection) - stream_cost(call.people[who], selection[who])
-}
-
 pub fn Call.video_kbps(self, selection: [Quality]) -> Int {
   require @offers(selection)
   claim result == video_cost(self, selection)

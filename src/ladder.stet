@@ -386,20 +386,6 @@ pub proof fn needs_come_first(ladder: Ladder, bandwidth: Kbps, unmet: Size, othe
   }
 }
 
-pub proof fn selection_holds(ladder: Ladder, from: Kbps, bandwidth: Kbps) {
-  require from <= bandwidth <= ladder.holds_until(from)
-  claim ladder.select(bandwidth) == ladder.select(from)
-
-  spec low = ladder.select(from)
-  spec high = ladder.select(bandwidth)
-  prove every who in 0..low.size { low[who] == high[who] } by {
-    more_bandwidth_never_lowers_quality(ladder, from, bandwidth, who)
-    if high[who] > 0 {
-      prove is_useful(ladder.call, Upgrade { who, quality: high[who] })
-    }
-  }
-}
-
 // Leaving out the hidden people doesn't change what the ladder gives anyone else.
 pub proof fn the_ladder_ignores_hidden_people(whole: Ladder, visible: Ladder, bandwidth: Kbps) {
   require is_visible_part(visible.call, whole.call)

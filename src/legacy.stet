@@ -107,29 +107,6 @@ pub fn speeds_for(call: Call, wanted: [Quality]) -> List<Int> {
   })
 }
 
-pub proof fn there_is_one_selection(call: Call, bandwidth: Int, one: Selection, other: Selection) {
-  require is_equal_share(call, bandwidth, one), is_equal_share(call, bandwidth, other)
-  claim one == other
-
-  prove every who in 0..one.size { one[who] == other[who] } by {
-    there_is_one_best(call.people[who], equal_share(call, bandwidth), one[who], other[who])
-  }
-}
-
-// On either side of the speed at which the underflow ends, a selection never comes back.
-pub proof fn selection_holds_between(call: Call, selection: Selection, from: Kbps, to: Kbps) {
-  require from >= call.audio_kbps or to < call.audio_kbps
-  require is_equal_share(call, from, selection), is_equal_share(call, to, selection)
-  claim every bandwidth in from..=to { is_equal_share(call, bandwidth, selection) }
-}
-
-pub proof fn it_fits_unless_it_underflows(call: Call, bandwidth: Kbps, selection: Selection) {
-  require bandwidth >= call.audio_kbps, is_equal_share(call, bandwidth, selection)
-  claim video_cost(call, selection) <= bandwidth - call.audio_kbps
-
-  first_people_fit(call, selection, equal_share(call, bandwidth), call.people.size)
-}
-
 // Leaving out the hidden people doesn't change what the old formula gives anyone else.
 pub proof fn the_formula_ignores_hidden_people(
   whole: Call,

@@ -65,3 +65,16 @@ pub proof fn the_same_video_costs_the_same(
     the_same_video_costs_the_same(whole, of_whole, visible, of_visible, count - 1)
   }
 }
+
+pub proof fn one_change_changes_one_cost(
+  call: Call,
+  selection: [Quality],
+  who: Size,
+  quality: Quality,
+) {
+  require who < selection.size, selection.size == call.people.size
+
+  spec changed = selection.with_item_at(who, quality)
+  claim video_cost(call, changed) - stream_cost(call.people[who], quality)
+    == video_cost(call, selection) - stream_cost(call.people[who], selection[who])
+}

@@ -1,4 +1,4 @@
-// Lemmas that the ladder's proofs use.
+// Lemmas about the ladder's rungs, its selections and hidden people.
 part of ladder
 
 proof fn rungs_of_a_person_are_in_order(ladder: Ladder, at: Int) {
@@ -123,5 +123,19 @@ proof fn next_upgrades_match(whole: Ladder, visible: Ladder, at: Size) {
 
     // Each ranks no later than the other, so they're the same upgrade.
     ranks_match(whole.call, visible.call, original, next, rival, moved)
+  }
+}
+
+pub proof fn selection_holds(ladder: Ladder, from: Kbps, bandwidth: Kbps) {
+  require from <= bandwidth <= ladder.holds_until(from)
+  claim ladder.select(bandwidth) == ladder.select(from)
+
+  spec low = ladder.select(from)
+  spec high = ladder.select(bandwidth)
+  prove every who in 0..low.size { low[who] == high[who] } by {
+    more_bandwidth_never_lowers_quality(ladder, from, bandwidth, who)
+    if high[who] > 0 {
+      prove is_useful(ladder.call, Upgrade { who, quality: high[who] })
+    }
   }
 }

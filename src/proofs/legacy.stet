@@ -1,4 +1,4 @@
-// Lemmas that the old formula's proofs use.
+// Lemmas about the old formula's selections.
 part of legacy
 
 proof fn first_people_fit(call: Call, selection: Selection, share: Int, count: Size) {
@@ -13,4 +13,27 @@ proof fn first_people_fit(call: Call, selection: Selection, share: Int, count: S
 proof fn there_is_one_best(person: Person, share: Int, one: Quality, other: Quality) {
   require is_best_within(person, share, one), is_best_within(person, share, other)
   claim one == other
+}
+
+pub proof fn there_is_one_selection(call: Call, bandwidth: Int, one: Selection, other: Selection) {
+  require is_equal_share(call, bandwidth, one), is_equal_share(call, bandwidth, other)
+  claim one == other
+
+  prove every who in 0..one.size { one[who] == other[who] } by {
+    there_is_one_best(call.people[who], equal_share(call, bandwidth), one[who], other[who])
+  }
+}
+
+// On either side of the speed at which the underflow ends, a selection never comes back.
+pub proof fn selection_holds_between(call: Call, selection: Selection, from: Kbps, to: Kbps) {
+  require from >= call.audio_kbps or to < call.audio_kbps
+  require is_equal_share(call, from, selection), is_equal_share(call, to, selection)
+  claim every bandwidth in from..=to { is_equal_share(call, bandwidth, selection) }
+}
+
+pub proof fn it_fits_unless_it_underflows(call: Call, bandwidth: Kbps, selection: Selection) {
+  require bandwidth >= call.audio_kbps, is_equal_share(call, bandwidth, selection)
+  claim video_cost(call, selection) <= bandwidth - call.audio_kbps
+
+  first_people_fit(call, selection, equal_share(call, bandwidth), call.people.size)
 }
