@@ -194,10 +194,10 @@ on four cores, where the longer times varied by half or more:
 The memory includes the file, which is read whole. The third call's is 33 MB. Indented by four spaces,
 it's 106 MB, and `compare` takes 145 MB.
 
-`needs` asks the C function about fewer speeds. Its time grows with the number of
-different needed rates times the number of visible people. If everyone sends three levels and needs a
-different rate, 1,000 people take 0.1 s and 4 MB, and 10,000 take 12 s and 10 MB. With 99,000 hidden
-people who send nine levels, the 1,000 take 0.2 s and 77 MB.
+`needs` asks the C function about fewer speeds. Its time grows with the number of different needed
+rates times the number of visible people. If everyone sends three levels and needs a different rate,
+1,000 people take 0.1 s and 4 MB, and 10,000 take 12 s and 10 MB. With 99,000 hidden people who send
+nine levels, the 1,000 take 0.2 s and 77 MB.
 
 ## Finding your way in the code
 | In src/ | What it holds |
