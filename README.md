@@ -176,8 +176,8 @@ the one below it, and 4,294,967,295 kbps. Neither tells it about hidden people.
 ## Time and memory
 The time, memory and output of `compare` grow with the number of visible people times the number of
 their levels in all. `--brief` makes the same search, so it takes about as long and as much memory.
-Hidden people cost little more than reading them does. These calls had tiles of 720, and were measured
-on four cores, where the longer times varied by half or more:
+Hidden people cost `compare` and `needs` little more than reading them does. These calls had tiles of
+720, and were measured on four cores, where the longer times varied by half or more:
 
 | Visible | Levels each | Their rates | Hidden | Time | Memory |
 |-:|-:|-|-|-:|-:|
